@@ -1,0 +1,18 @@
+// Gathers debounced keys into chords. A stroke begins when a key goes down, and ends when all keys
+// are up again.
+
+pub module
+
+pub type Gatherer {
+  // The keys of the stroke so far, or 0 between strokes.
+  pub readonly pending: u64,
+}
+
+pub fn Gatherer.new() -> Gatherer { Gatherer { pending: 0 } }
+
+// Takes the keys that are down now. If that ends a stroke, it returns the stroke's chord.
+pub inline fn Gatherer.add(edit self, keys_down: u64) -> u64? {
+  @pending |= keys_down
+  if keys_down != 0 or @pending == 0 { return none }
+  replace(edit @pending, 0)
+}
