@@ -16,7 +16,7 @@ pub type SteadyScans = Size where it >= 2
 pub data Timing {
   // A chord's keys land up to this far apart, and lift up to this far apart.
   roll_scans: Size = 12,
-  // A contact that closes or opens reads at random for up to this long.
+  // After a contact first closes or opens, it reads at random, and is steady within this long.
   bounce_scans: Size = 4,
   // How long the whole chord stays down, not counting a glitch.
   hold_scans: SteadyScans = 60,
@@ -53,7 +53,11 @@ fn Stenotype.move_keys<E>(edit self, from: u64, to: u64, on_scan: fn(u64) fails 
     var moved: u64 = 0
     for_each_key(from ^ to, key => {
       bit = u64(1) << key
-      if now >= ends[key] { moved |= bit } else if now >= starts[key] { moved |= bit & chatter }
+      if now == starts[key] or now >= ends[key] {
+        moved |= bit
+      } else if now > starts[key] {
+        moved |= bit & chatter
+      }
     })
 
     on_scan(from ^ moved)
