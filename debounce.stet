@@ -4,6 +4,8 @@
 
 pub module
 
+part proofs/debounce
+
 // Each key has a counter of `bits` bits, which allows a settling time of up to 2^bits scans.
 //
 // A counter starts at 2^bits - settle_scans, and goes up by one on each scan that differs from the
@@ -18,6 +20,8 @@ pub type Debouncer<bits> {
   // resets its counter, which takes one operation a word where reloading it would take three.
   counters: [u64; bits],
 }
+  claim is_uniform(@start)
+  claim every key in 0..64 { 0 <= @streak(key) < @settle_scans() }
 
 pub data BadSettlingTime { scans: Int, max_scans: Int }
 
@@ -32,6 +36,15 @@ BadSettlingTime is Shown {
 pub fn Debouncer.new<bits>(settle_scans: Int) -> Debouncer<bits> fails BadSettlingTime {
   require bits < 63  // The longest settling time has to fit in an Int.
 
+  claim succeeds == (1 <= settle_scans <= 1 << bits)
+  claim if succeeds {
+    result.settle_scans() == settle_scans and result.accepted == 0
+  }
+
+  claim if succeeds {
+    every key in 0..64 { result.counter(key).streak == 0 }
+  }
+
   max_scans = 1 << bits
   if not (1 <= settle_scans <= max_scans) {
     fail BadSettlingTime { scans: settle_scans, max_scans }
@@ -40,32 +53,98 @@ pub fn Debouncer.new<bits>(settle_scans: Int) -> Debouncer<bits> fails BadSettli
   first = u64(max_scans - settle_scans)
   var start = [u64(0); bits]
   for i in 0..bits {
+    invariant every j in 0..i {
+      start[j] == if has_bit(first, j) { u64.max_value() } else { 0 }
+    }
+
     start[i] = if ((first >> i) & 1) == 1 { u64.max_value() } else { 0 }
   }
+
+  proof two_to_is_shift(bits)
+  proof starting_value_is_low_bits(start, first, bits)
+  proof cleared_counters_are_reset([u64(0); bits], start, bits)
 
   Debouncer { accepted: 0, start, counters: [0; bits] }
 }
 
 // Takes one scan of the contacts, and returns the keys that are now accepted as down.
 pub inline fn Debouncer.scan<bits>(edit self, contacts: u64) -> u64 {
+  claim never allocates
+  claim never panics
+  claim terminates
+  claim result == @accepted and @settle_scans() == (old self).settle_scans()
+
+  // Each key does what an ordinary counter of its own would.
+  claim every key in 0..64 {
+    @counter(key) == (old self).counter(key).after(has_bit(contacts, key), @settle_scans())
+  }
+
   differing = contacts ^ @accepted
 
   // Most scans of a real keyboard end here, which about halves the average time.
   if differing == 0 {
     @counters = [0; bits]
+    proof cleared_counters_are_reset(@counters, @start, bits)
     return @accepted
   }
 
   // Adds one to every counter. Those of the keys that don't differ are reset below.
   var carry = u64.max_value()
   for i in 0..bits {
+    invariant carry == carry_into(old @counters, @start, i)
+    invariant every j in 0..i {
+      @counters[j] == (old @counters)[j] ^ carry_into(old @counters, @start, j)
+    }
+
+    invariant every j in i..bits { @counters[j] == (old @counters)[j] }
+
     stored = @counters[i]
     @counters[i] = stored ^ carry
     carry &= stored ^ @start[i]
   }
 
   still_counting = differing & ~carry
-  for i in 0..bits { @counters[i] &= still_counting }
+  spec added = @counters
+  for i in 0..bits {
+    invariant every j in 0..i { @counters[j] == added[j] & still_counting }
+    invariant every j in i..bits { @counters[j] == added[j] }
+
+    @counters[i] &= still_counting
+  }
+
   @accepted ^= differing & carry
+  prove every key in 0..64 {
+    @counter(key) == (old self).counter(key).after(has_bit(contacts, key), @settle_scans())
+  } by {
+    one_counter_advances(old @counters, @counters, @start, still_counting, key, bits)
+    keys_settle(old @accepted, contacts, carry, key)
+  }
+
   @accepted
+}
+
+// The claims above are written in terms of these definitions, which are never compiled.
+
+// One key's ordinary counter. Its streak is how many scans in a row have differed from its state.
+pub spec data Counter { is_down: Bool, streak: Int }
+
+pub spec fn Counter.after(self, is_closed: Bool, settle_scans: Int) -> Counter {
+  if is_closed == @is_down or @streak + 1 == settle_scans {
+    Counter { is_down: is_closed, streak: 0 }
+  } else {
+    Counter { is_down: @is_down, streak: @streak + 1 }
+  }
+}
+
+// Reads one key's counter out of the words.
+pub spec fn Debouncer.counter<bits>(self, key: Int) -> Counter {
+  Counter { is_down: has_bit(@accepted, key), streak: @streak(key) }
+}
+
+pub spec fn Debouncer.settle_scans<bits>(self) -> Int {
+  two_to(bits) - starting_value(@start, bits)
+}
+
+spec fn Debouncer.streak<bits>(self, key: Int) -> Int {
+  counter_value(@counters, @start, key, bits) - starting_value(@start, bits)
 }
