@@ -12,6 +12,9 @@ pub fn Gatherer.new() -> Gatherer { Gatherer { pending: 0 } }
 
 // Takes the keys that are down now. If that ends a stroke, it returns the stroke's chord.
 pub inline fn Gatherer.add(edit self, keys_down: u64) -> u64? {
+  claim result == if keys_down == 0 and old @pending != 0 { some(old @pending) } else { none }
+  claim @pending == if keys_down == 0 { 0 } else { old @pending | keys_down }
+
   @pending |= keys_down
   if keys_down != 0 or @pending == 0 { return none }
   replace(edit @pending, 0)

@@ -24,6 +24,10 @@ pub fn Keyboard.new<bits>(settle_scans: Int) -> Keyboard<bits> fails BadSettling
 
 // Takes one scan of the contacts. If that ends a stroke, it returns the stroke's chord.
 pub inline fn Keyboard.scan<bits>(edit self, contacts: u64) -> u64? {
+  claim never allocates
+  claim never panics
+  claim terminates
+
   @gatherer.add(@debouncer.scan(contacts))
 }
 
@@ -32,3 +36,9 @@ pub fn Keyboard.keys_down<bits>(self) -> u64 { @debouncer.accepted }
 
 // The keys of the stroke so far, including any that have been released, or 0 between strokes.
 pub fn Keyboard.pending_chord<bits>(self) -> u64 { @gatherer.pending }
+
+// These let a proof speak of the debouncer, and are never compiled.
+
+pub spec fn Keyboard.settle_scans<bits>(self) -> Int { @debouncer.settle_scans() }
+
+pub spec fn Keyboard.counter<bits>(self, key: Int) -> debounce.Counter { @debouncer.counter(key) }

@@ -1,0 +1,94 @@
+// Rules about a whole history of scans, in a writer's terms, with no mention of counts. Each is
+// about the last scan of any list, and so about every scan.
+//
+// This file is only here for its proofs, and the package's users can't import it.
+import ./steno { Keyboard }
+
+// Whether a key's contact read this way in each of the last `count` scans.
+spec fn stayed(scans: [u64], count: Int, key: Int, is_closed: Bool) -> Bool {
+  0 <= count <= scans.size
+    and every at in scans.size - count..scans.size { has_bit(scans[at], key) == is_closed }
+}
+
+// Returns the keys that were down before the last scan, and after it. Only the claims use `key`.
+fn follow_key<bits>(settle_scans: Int, scans: [u64], key: Int) -> (u64, u64) {
+  require 0 <= key < 64
+
+  claim succeeds == (1 <= settle_scans <= 1 << bits)
+
+  // A glitch never registers.
+  claim if succeeds and has_bit(result.0, key) != has_bit(result.1, key) {
+    stayed(scans, settle_scans, key, has_bit(result.1, key))
+  }
+
+  // A steady contact always does.
+  claim if succeeds {
+    not stayed(scans, settle_scans, key, not has_bit(result.1, key))
+  }
+
+  var keyboard = Keyboard<bits>.new(settle_scans), before: u64 = 0
+  for at, contacts in scans {
+    invariant keyboard.settle_scans() == settle_scans
+    invariant stayed(
+      scans[..at],
+      keyboard.counter(key).streak,
+      key,
+      not keyboard.counter(key).is_down,
+    )
+    invariant keyboard.counter(key).streak == at
+      or has_bit(scans[at - keyboard.counter(key).streak - 1], key) == keyboard.counter(key).is_down
+    invariant if has_bit(before, key) != keyboard.counter(key).is_down {
+      stayed(scans[..at], settle_scans, key, keyboard.counter(key).is_down)
+    }
+
+    before = keyboard.keys_down()
+    _ = keyboard.scan(contacts)
+  }
+
+  (before, keyboard.keys_down())
+}
+
+data Outcome {
+  // The keys that were down at the start, and after each scan.
+  history: List<u64>,
+  // What the last scan returned.
+  chord: u64?,
+}
+
+// The keys that have been down at any time since all keys were last up.
+spec fn stroke_so_far(history: [u64]) -> u64 {
+  keys_down = history.last() else return 0
+  if keys_down == 0 { 0 } else { stroke_so_far(history[..history.size - 1]) | keys_down }
+}
+
+// A chord comes out just when a stroke ends, so exactly once, and has all of that stroke's keys.
+spec fn is_right_chord(history: [u64], chord: u64?) -> Bool {
+  has_just_ended = history.size >= 2 and history.last() == 0 and history[history.size - 2] != 0
+  chord == if has_just_ended { some(stroke_so_far(history[..history.size - 1])) } else { none }
+}
+
+fn follow_strokes<bits>(settle_scans: Int, scans: [u64]) -> Outcome {
+  claim succeeds == (1 <= settle_scans <= 1 << bits)
+  claim if succeeds { is_right_chord(result.history, result.chord) }
+
+  var keyboard = Keyboard<bits>.new(settle_scans), history: List<u64> = [0], chord: u64? = none
+  for contacts in scans {
+    invariant history.size >= 1 and keyboard.pending_chord() == stroke_so_far(history)
+    invariant is_right_chord(history, chord)
+
+    chord = keyboard.scan(contacts)
+    history.push(keyboard.keys_down())
+  }
+
+  Outcome { history, chord }
+}
+
+// A generic function is proved for the sizes that it's called with, and this calls both with every
+// width up to `bits`.
+fn follow_at_each_width<bits>(scans: [u64]) {
+  _ = follow_key<bits>(1, scans, 0)
+  _ = follow_strokes<bits>(1, scans)
+  if bits > 0 { follow_at_each_width<bits - 1>(scans) }
+}
+
+pub fn follow_up_to_16_bits(scans: [u64]) { follow_at_each_width<16>(scans) }
