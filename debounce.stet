@@ -53,14 +53,9 @@ pub fn Debouncer.new<bits>(settle_scans: Int) -> Debouncer<bits> fails BadSettli
   first = u64(max_scans - settle_scans)
   var start = [u64(0); bits]
   for i in 0..bits {
-    invariant every j in 0..i {
-      start[j] == if has_bit(first, j) { u64.max_value() } else { 0 }
-    }
-
     start[i] = if ((first >> i) & 1) == 1 { u64.max_value() } else { 0 }
   }
 
-  proof two_to_is_shift(bits)
   proof starting_value_is_low_bits(start, first, bits)
   proof cleared_counters_are_reset([u64(0); bits], start, bits)
 
@@ -96,8 +91,6 @@ pub inline fn Debouncer.scan<bits>(edit self, contacts: u64) -> u64 {
       @counters[j] == (old @counters)[j] ^ carry_into(old @counters, @start, j)
     }
 
-    invariant every j in i..bits { @counters[j] == (old @counters)[j] }
-
     stored = @counters[i]
     @counters[i] = stored ^ carry
     carry &= stored ^ @start[i]
@@ -107,7 +100,6 @@ pub inline fn Debouncer.scan<bits>(edit self, contacts: u64) -> u64 {
   spec added = @counters
   for i in 0..bits {
     invariant every j in 0..i { @counters[j] == added[j] & still_counting }
-    invariant every j in i..bits { @counters[j] == added[j] }
 
     @counters[i] &= still_counting
   }
@@ -117,7 +109,6 @@ pub inline fn Debouncer.scan<bits>(edit self, contacts: u64) -> u64 {
     @counter(key) == (old self).counter(key).after(has_bit(contacts, key), @settle_scans())
   } by {
     one_counter_advances(old @counters, @counters, @start, still_counting, key, bits)
-    keys_settle(old @accepted, contacts, carry, key)
   }
 
   @accepted

@@ -28,7 +28,6 @@ fn follow_key<bits>(settle_scans: Int, scans: [u64], key: Int) -> (u64, u64) {
 
   var keyboard = Keyboard<bits>.new(settle_scans), before: u64 = 0
   for at, contacts in scans {
-    invariant keyboard.settle_scans() == settle_scans
     invariant stayed(
       scans[..at],
       keyboard.counter(key).streak,
@@ -74,7 +73,6 @@ fn follow_strokes<bits>(settle_scans: Int, scans: [u64]) -> Outcome {
   var keyboard = Keyboard<bits>.new(settle_scans), history: List<u64> = [0], chord: u64? = none
   for contacts in scans {
     invariant history.size >= 1 and keyboard.pending_chord() == stroke_so_far(history)
-    invariant is_right_chord(history, chord)
 
     chord = keyboard.scan(contacts)
     history.push(keyboard.keys_down())

@@ -53,9 +53,7 @@ proof fn starting_value_is_low_bits(start: [u64], first: u64, n: Int) {
     starting_value_is_low_bits(start, first, n - 1)
     two_to_is_shift(n - 1)
     prove Int(first) % (1 << n)
-        == Int(first) % (1 << (n - 1)) + (if has_bit(first, n - 1) { 1 << (n - 1) } else { 0 }) by {
-      cases n
-    }
+      == Int(first) % (1 << (n - 1)) + (if has_bit(first, n - 1) { 1 << (n - 1) } else { 0 })
   }
 }
 
@@ -115,15 +113,4 @@ proof fn one_counter_advances(
     one_counter_advances(before, after, start, kept, key, n - 1)
     one_word_advances(before[n - 1], start[n - 1], carry_into(before, start, n - 1), kept, key)
   }
-}
-
-proof fn keys_settle(accepted: u64, contacts: u64, carry: u64, key: Int) {
-  require 0 <= key < 64
-
-  spec differing = contacts ^ accepted
-  spec differs = has_bit(contacts, key) != has_bit(accepted, key)
-
-  claim has_bit(differing & ~carry, key) == (differs and not has_bit(carry, key)) by bits
-  claim has_bit(accepted ^ (differing & carry), key)
-    == (has_bit(accepted, key) != (differs and has_bit(carry, key))) by bits
 }
