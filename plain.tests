@@ -24,15 +24,20 @@ pub fn Counters.scan(edit self, contacts: u64) -> u64 {
   accepted
 }
 
-// The chord that's due after the last of these accepted states, found by looking back through them.
-pub fn chord_due(history: [u64]) -> u64? {
-  if history.size < 2 or history.last() != 0 or history[history.size - 2] == 0 { return none }
-
+// The keys that have been down since all keys were last up, found by looking back through these
+// accepted states.
+pub fn stroke_so_far(history: [u64]) -> u64 {
   var chord: u64 = 0
-  for keys_down in reverse history[..history.size - 1] {
+  for keys_down in reverse history {
     if keys_down == 0 { break }
     chord |= keys_down
   }
 
   chord
+}
+
+// The chord that's due after the last of these accepted states.
+pub fn chord_due(history: [u64]) -> u64? {
+  if history.size < 2 or history.last() != 0 or history[history.size - 2] == 0 { return none }
+  stroke_so_far(history[..history.size - 1])
 }

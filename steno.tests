@@ -1,4 +1,5 @@
 import ./plain
+import ./stenotype { Stenotype, Timing }
 
 // Each chord, after the index of the scan that delivered it.
 fn deliveries(settle_scans: Int, scans: [u64]) -> List<(Int, u64)> {
@@ -55,4 +56,38 @@ test "keys and chords match the plain version" (settle_scans: SettleScans, runs:
       expect keyboard.keys_down() == history.last()
     }
   }
+}
+
+fn expect_same_as_plain<bits>(settle_scans: Int, scans: [u64]) {
+  var keyboard = Keyboard<bits>.new(settle_scans), counters = plain.Counters.new(settle_scans)
+  var history = List<u64>()
+  for contacts in scans {
+    history.push(counters.scan(contacts))
+    expect keyboard.scan(contacts) == plain.chord_due(history)
+    expect keyboard.keys_down() == history.last()
+    expect keyboard.pending_chord() == plain.stroke_so_far(history)
+  }
+}
+
+fn typing(seed: u64, scans_per_ms: Size) -> List<u64> {
+  timing = Timing {
+    roll_scans: 12 * scans_per_ms,
+    bounce_scans: 4 * scans_per_ms,
+    hold_scans: 10 * scans_per_ms,
+    rest_scans: 10 * scans_per_ms,
+    glitch_scans: 3 * scans_per_ms,
+  }
+
+  var machine = Stenotype.new(seed, timing), scans = List<u64>()
+  for chord in [0x8000_0000_0000_0001, seed] {
+    machine.strike(chord, contacts => scans.push(contacts))
+  }
+
+  scans
+}
+
+// The shorter settling times let some chatter and glitches through.
+test "simulated typing matches the plain version, scan for scan" (seed: u64) {
+  expect_same_as_plain<3>(1 + Int(seed % 8), typing(seed, scans_per_ms: 1))
+  expect_same_as_plain<6>(1 + Int(seed % 40), typing(seed, scans_per_ms: 8))
 }
