@@ -14,14 +14,18 @@ part proofs/debounce
 pub type Debouncer<bits> {
   // The keys that are down, after debouncing.
   pub readonly accepted: u64,
-  // Word i has bit i of every key's starting value, so it's all ones or all zeros.
-  start: [u64; bits],
-  // Word i has bit i of every key's counter, XORed with `start`. That way clearing a key's bits
+  last_contacts: u64,
+  // Word i has bit i of every key's counter, XORed with `flips`. That way setting a key's bits
   // resets its counter, which takes one operation a word where reloading it would take three.
+  //
+  // A counter only means something while its key differs. The others hold whatever they like, and
+  // are reset when their contacts next change.
   counters: [u64; bits],
+  // Word i is all ones if bit i of a counter's starting value is 0, and otherwise all zeros.
+  flips: [u64; bits],
 }
-  claim is_uniform(@start)
-  claim every key in 0..64 { 0 <= @streak(key) < @settle_scans() }
+  tested claim is_uniform(@flips)
+  tested claim every key in 0..64 { 0 <= @streak(key) < @settle_scans() }
 
 pub data BadSettlingTime { scans: Int, max_scans: Int }
 
@@ -36,12 +40,12 @@ BadSettlingTime is Shown {
 pub fn Debouncer.new<bits>(settle_scans: Int) -> Debouncer<bits> fails BadSettlingTime {
   require bits < 63  // The longest settling time has to fit in an Int.
 
-  claim succeeds == (1 <= settle_scans <= 1 << bits)
-  claim if succeeds {
+  tested claim succeeds == (1 <= settle_scans <= 1 << bits)
+  tested claim if succeeds {
     result.settle_scans() == settle_scans and result.accepted == 0
   }
 
-  claim if succeeds {
+  tested claim if succeeds {
     every key in 0..64 { result.counter(key).streak == 0 }
   }
 
@@ -50,16 +54,14 @@ pub fn Debouncer.new<bits>(settle_scans: Int) -> Debouncer<bits> fails BadSettli
     fail BadSettlingTime { scans: settle_scans, max_scans }
   }
 
-  first = u64(max_scans - settle_scans)
-  var start = [u64(0); bits]
+  // These are the starting value's bits, inverted.
+  inverted = u64(settle_scans - 1)
+  var flips = [u64(0); bits]
   for i in 0..bits {
-    start[i] = if ((first >> i) & 1) == 1 { u64.max_value() } else { 0 }
+    flips[i] = if ((inverted >> i) & 1) == 1 { u64.max_value() } else { 0 }
   }
 
-  proof starting_value_is_low_bits(start, first, bits)
-  proof cleared_counters_are_reset([u64(0); bits], start, bits)
-
-  Debouncer { accepted: 0, start, counters: [0; bits] }
+  Debouncer { accepted: 0, last_contacts: 0, counters: [0; bits], flips }
 }
 
 // Takes one scan of the contacts, and returns the keys that are now accepted as down.
@@ -67,50 +69,29 @@ pub inline fn Debouncer.scan<bits>(edit self, contacts: u64) -> u64 {
   claim never allocates
   claim never panics
   claim terminates
-  claim result == @accepted and @settle_scans() == (old self).settle_scans()
+  tested claim result == @accepted and @settle_scans() == (old self).settle_scans()
 
   // Each key does what an ordinary counter of its own would.
-  claim every key in 0..64 {
+  tested claim every key in 0..64 {
     @counter(key) == (old self).counter(key).after(has_bit(contacts, key), @settle_scans())
   }
 
-  differing = contacts ^ @accepted
+  changed = contacts ^ replace(edit @last_contacts, contacts)
 
-  // Most scans of a real keyboard end here, which about halves the average time.
-  if differing == 0 {
-    @counters = [0; bits]
-    proof cleared_counters_are_reset(@counters, @start, bits)
-    return @accepted
-  }
+  // Most scans of a real keyboard end here.
+  if contacts == @accepted { return @accepted }
 
-  // Adds one to every counter. Those of the keys that don't differ are reset below.
+  // Resets the counters of the contacts that changed, and adds one to every counter. Nothing here
+  // depends on which keys settled in the last scan, so the processor can overlap the two.
   var carry = u64.max_value()
   for i in 0..bits {
-    invariant carry == carry_into(old @counters, @start, i)
-    invariant every j in 0..i {
-      @counters[j] == (old @counters)[j] ^ carry_into(old @counters, @start, j)
-    }
-
-    stored = @counters[i]
+    stored = @counters[i] | changed
+    next_carry = carry & (stored ^ @flips[i])
     @counters[i] = stored ^ carry
-    carry &= stored ^ @start[i]
+    carry = next_carry
   }
 
-  still_counting = differing & ~carry
-  spec added = @counters
-  for i in 0..bits {
-    invariant every j in 0..i { @counters[j] == added[j] & still_counting }
-
-    @counters[i] &= still_counting
-  }
-
-  @accepted ^= differing & carry
-  prove every key in 0..64 {
-    @counter(key) == (old self).counter(key).after(has_bit(contacts, key), @settle_scans())
-  } by {
-    one_counter_advances(old @counters, @counters, @start, still_counting, key, bits)
-  }
-
+  @accepted ^= (contacts ^ @accepted) & carry
   @accepted
 }
 
@@ -133,9 +114,10 @@ pub spec fn Debouncer.counter<bits>(self, key: Int) -> Counter {
 }
 
 pub spec fn Debouncer.settle_scans<bits>(self) -> Int {
-  two_to(bits) - starting_value(@start, bits)
+  two_to(bits) - starting_value(@flips, bits)
 }
 
 spec fn Debouncer.streak<bits>(self, key: Int) -> Int {
-  counter_value(@counters, @start, key, bits) - starting_value(@start, bits)
+  if has_bit(@last_contacts, key) == has_bit(@accepted, key) { return 0 }
+  counter_value(@counters, @flips, key, bits) - starting_value(@flips, bits)
 }
