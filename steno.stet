@@ -28,7 +28,10 @@ pub inline fn Keyboard.scan<bits>(edit self, contacts: u64) -> u64? {
   claim never panics
   claim terminates
 
-  @gatherer.add(@debouncer.scan(contacts))
+  // If every contact agrees with its key, no key can change, so there's nothing to gather.
+  is_quiet = contacts == @debouncer.accepted
+  keys_down = @debouncer.scan(contacts)
+  if is_quiet { none } else { @gatherer.add(keys_down) }
 }
 
 // The keys that are down now, after debouncing.
