@@ -3,6 +3,8 @@
 
 pub module
 
+import hint
+
 pub type Gatherer {
   // The keys of the stroke so far, or 0 between strokes.
   pub readonly pending: u64,
@@ -17,5 +19,7 @@ pub inline fn Gatherer.add(edit self, keys_down: u64) -> u64? {
 
   @pending |= keys_down
   if keys_down != 0 or @pending == 0 { return none }
+
+  hint.cold_path()  // This moves what the caller does with a chord out of its scanning loop.
   replace(edit @pending, 0)
 }
