@@ -6,6 +6,10 @@ pub module
 
 part proofs/debounce
 
+// A settling time that fits in this many bits leaves the rest of a wider counter unused. Testing
+// for that once is quicker than testing before each bit.
+const short_bits = 3
+
 // Each key has a counter of `bits` bits, which allows a settling time of up to 2^bits scans.
 //
 // A counter starts at 2^bits - settle_scans, and goes up by one on each scan that differs from the
@@ -23,6 +27,8 @@ pub type Debouncer<bits> {
   counters: [u64; bits],
   // Word i is all ones if bit i of a counter's starting value is 0, and otherwise all zeros.
   flips: [u64; bits],
+  // If this is true, the counters act as if `bits` were at most `short_bits`.
+  is_short: Bool,
 }
   tested claim is_uniform(@flips)
   tested claim every key in 0..64 { 0 <= @streak(key) < @settle_scans() }
@@ -61,7 +67,8 @@ pub fn Debouncer.new<bits>(settle_scans: Int) -> Debouncer<bits> fails BadSettli
     flips[i] = if ((inverted >> i) & 1) == 1 { u64.max_value() } else { 0 }
   }
 
-  Debouncer { accepted: 0, last_contacts: 0, counters: [0; bits], flips }
+  is_short = settle_scans <= 1 << short_bits
+  Debouncer { accepted: 0, last_contacts: 0, counters: [0; bits], flips, is_short }
 }
 
 // Takes one scan of the contacts, and returns the keys that are now accepted as down.
@@ -85,6 +92,7 @@ pub inline fn Debouncer.scan<bits>(edit self, contacts: u64) -> u64 {
   // depends on which keys settled in the last scan, so the processor can overlap the two.
   var carry = u64.max_value()
   for i in 0..bits {
+    if i == short_bits and @is_short { break }
     stored = @counters[i] | changed
     next_carry = carry & (stored ^ @flips[i])
     @counters[i] = stored ^ carry
@@ -114,10 +122,14 @@ pub spec fn Debouncer.counter<bits>(self, key: Int) -> Counter {
 }
 
 pub spec fn Debouncer.settle_scans<bits>(self) -> Int {
-  two_to(bits) - starting_value(@flips, bits)
+  two_to(@bits_in_use()) - starting_value(@flips, @bits_in_use())
 }
 
 spec fn Debouncer.streak<bits>(self, key: Int) -> Int {
   if has_bit(@last_contacts, key) == has_bit(@accepted, key) { return 0 }
-  counter_value(@counters, @flips, key, bits) - starting_value(@flips, bits)
+  counter_value(@counters, @flips, key, @bits_in_use()) - starting_value(@flips, @bits_in_use())
+}
+
+spec fn Debouncer.bits_in_use<bits>(self) -> Int {
+  if @is_short { min(bits, short_bits) } else { bits }
 }

@@ -50,6 +50,7 @@ test "the narrowest and the widest counters work too" {
   expect_exact_settling<0>(1)
   expect_exact_settling<16>(65_536)
   expect_exact_settling<62>(5)
+  expect_exact_settling<62>(1000)
   expect Debouncer<62>.new(1 << 62) succeeds
 }
 
