@@ -10,6 +10,11 @@ part proofs/debounce
 // for that once is quicker than testing before each bit.
 const short_bits = 3
 
+// Stands for a word of all zeros or all ones, in an eighth of the space.
+type Mask = i8 where -1 <= it <= 0
+
+inline fn widened(mask: Mask) -> u64 { u64.wrap(Int(mask)) }
+
 // Each key has a counter of `bits` bits, which allows a settling time of up to 2^bits scans.
 //
 // A counter starts at 2^bits - settle_scans, and goes up by one on each scan that differs from the
@@ -25,12 +30,11 @@ pub type Debouncer<bits> {
   // A counter only means something while its key differs. The others hold whatever they like, and
   // are reset when their contacts next change.
   counters: [u64; bits],
-  // Word i is all ones if bit i of a counter's starting value is 0, and otherwise all zeros.
-  flips: [u64; bits],
+  // Mask i is all ones if bit i of a counter's starting value is 0, and otherwise all zeros.
+  flips: [Mask; bits],
   // If this is true, the counters act as if `bits` were at most `short_bits`.
   is_short: Bool,
 }
-  tested claim is_uniform(@flips)
   tested claim every key in 0..64 { 0 <= @streak(key) < @settle_scans() }
 
 pub data BadSettlingTime { scans: Int, max_scans: Int }
@@ -62,9 +66,9 @@ pub fn Debouncer.new<bits>(settle_scans: Int) -> Debouncer<bits> fails BadSettli
 
   // These are the starting value's bits, inverted.
   inverted = u64(settle_scans - 1)
-  var flips = [u64(0); bits]
+  var flips: [Mask; bits] = [0; bits]
   for i in 0..bits {
-    flips[i] = if ((inverted >> i) & 1) == 1 { u64.max_value() } else { 0 }
+    flips[i] = if ((inverted >> i) & 1) == 1 { -1 } else { 0 }
   }
 
   is_short = settle_scans <= 1 << short_bits
@@ -94,7 +98,7 @@ pub inline fn Debouncer.scan<bits>(edit self, contacts: u64) -> u64 {
   for i in 0..bits {
     if i == short_bits and @is_short { break }
     stored = @counters[i] | changed
-    next_carry = carry & (stored ^ @flips[i])
+    next_carry = carry & (stored ^ widened(@flips[i]))
     @counters[i] = stored ^ carry
     carry = next_carry
   }
