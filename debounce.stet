@@ -35,7 +35,7 @@ pub type Debouncer<bits> {
   // If this is true, the counters act as if `bits` were at most `short_bits`.
   is_short: Bool,
 }
-  tested claim every key in 0..64 { 0 <= @streak(key) < @settle_scans() }
+  claim every key in 0..64 { 0 <= @streak(key) < @settle_scans() }
 
 pub data BadSettlingTime { scans: Int, max_scans: Int }
 
@@ -50,12 +50,12 @@ BadSettlingTime is Shown {
 pub fn Debouncer.new<bits>(settle_scans: Int) -> Debouncer<bits> fails BadSettlingTime {
   require bits < 63  // The longest settling time has to fit in an Int.
 
-  tested claim succeeds == (1 <= settle_scans <= 1 << bits)
-  tested claim if succeeds {
+  claim succeeds == (1 <= settle_scans <= 1 << bits)
+  claim if succeeds {
     result.settle_scans() == settle_scans and result.accepted == 0
   }
 
-  tested claim if succeeds {
+  claim if succeeds {
     every key in 0..64 { result.counter(key).streak == 0 }
   }
 
@@ -72,6 +72,10 @@ pub fn Debouncer.new<bits>(settle_scans: Int) -> Debouncer<bits> fails BadSettli
   }
 
   is_short = settle_scans <= 1 << short_bits
+
+  proof starting_value_is_complement(flips, inverted, bits)
+  proof starting_value_is_complement(flips, inverted, min(bits, short_bits))
+
   Debouncer { accepted: 0, last_contacts: 0, counters: [0; bits], flips, is_short }
 }
 
@@ -80,10 +84,10 @@ pub inline fn Debouncer.scan<bits>(edit self, contacts: u64) -> u64 {
   claim never allocates
   claim never panics
   claim terminates
-  tested claim result == @accepted and @settle_scans() == (old self).settle_scans()
+  claim result == @accepted and @settle_scans() == (old self).settle_scans()
 
   // Each key does what an ordinary counter of its own would.
-  tested claim every key in 0..64 {
+  claim every key in 0..64 {
     @counter(key) == (old self).counter(key).after(has_bit(contacts, key), @settle_scans())
   }
 
@@ -96,6 +100,11 @@ pub inline fn Debouncer.scan<bits>(edit self, contacts: u64) -> u64 {
   // depends on which keys settled in the last scan, so the processor can overlap the two.
   var carry = u64.max_value()
   for i in 0..bits {
+    invariant i <= @bits_in_use() and carry == carry_into(old @counters, @flips, changed, i)
+    invariant every j in 0..i {
+      @counters[j] == ((old @counters)[j] | changed) ^ carry_into(old @counters, @flips, changed, j)
+    }
+
     if i == short_bits and @is_short { break }
     stored = @counters[i] | changed
     next_carry = carry & (stored ^ widened(@flips[i]))
@@ -104,6 +113,12 @@ pub inline fn Debouncer.scan<bits>(edit self, contacts: u64) -> u64 {
   }
 
   @accepted ^= (contacts ^ @accepted) & carry
+  prove every key in 0..64 {
+    @counter(key) == (old self).counter(key).after(has_bit(contacts, key), @settle_scans())
+  } by {
+    one_counter_advances(old @counters, @counters, @flips, changed, key, @bits_in_use())
+  }
+
   @accepted
 }
 

@@ -14,15 +14,15 @@ spec fn stayed(scans: [u64], count: Int, key: Int, is_closed: Bool) -> Bool {
 fn follow_key<bits>(settle_scans: Int, scans: [u64], key: Int) -> (u64, u64) {
   require 0 <= key < 64
 
-  tested claim succeeds == (1 <= settle_scans <= 1 << bits)
+  claim succeeds == (1 <= settle_scans <= 1 << bits)
 
   // A glitch never registers.
-  tested claim if succeeds and has_bit(result.0, key) != has_bit(result.1, key) {
+  claim if succeeds and has_bit(result.0, key) != has_bit(result.1, key) {
     stayed(scans, settle_scans, key, has_bit(result.1, key))
   }
 
   // A steady contact always does.
-  tested claim if succeeds {
+  claim if succeeds {
     not stayed(scans, settle_scans, key, not has_bit(result.1, key))
   }
 
@@ -67,8 +67,8 @@ spec fn is_right_chord(history: [u64], chord: u64?) -> Bool {
 }
 
 fn follow_strokes<bits>(settle_scans: Int, scans: [u64]) -> Outcome {
-  tested claim succeeds == (1 <= settle_scans <= 1 << bits)
-  tested claim if succeeds { is_right_chord(result.history, result.chord) }
+  claim succeeds == (1 <= settle_scans <= 1 << bits)
+  claim if succeeds { is_right_chord(result.history, result.chord) }
 
   var keyboard = Keyboard<bits>.new(settle_scans), history: List<u64> = [0], chord: u64? = none
   for contacts in scans {

@@ -13,6 +13,9 @@ pub type BadSettlingTime = debounce.BadSettlingTime
 // Each key has a counter of `bits` bits, which allows a settling time of up to 2^bits scans. Fewer
 // bits make a scan quicker.
 pub type Keyboard<bits> { debouncer: Debouncer<bits>, gatherer: Gatherer }
+  // The gatherer has already seen the keys that are down, so a quiet scan can skip it.
+  claim @gatherer.pending == (@gatherer.pending | @debouncer.accepted)
+  claim if @debouncer.accepted == 0 { @gatherer.pending == 0 }
 
 // Starts with every key up. A key changes state once `settle_scans` scans in a row have differed
 // from it, so 1 turns debouncing off.
@@ -27,6 +30,15 @@ pub inline fn Keyboard.scan<bits>(edit self, contacts: u64) -> u64? {
   claim never allocates
   claim never panics
   claim terminates
+  claim result
+    == if @keys_down() == 0 and (old self).pending_chord() != 0 {
+      some((old self).pending_chord())
+    } else {
+      none
+    }
+
+  claim @pending_chord()
+    == if @keys_down() == 0 { 0 } else { (old self).pending_chord() | @keys_down() }
 
   // If every contact agrees with its key, no key can change, so there's nothing to gather.
   is_quiet = contacts == @debouncer.accepted

@@ -1,4 +1,5 @@
-// What the vertical counters' words stand for.
+// Why vertical counters count. Each lemma goes by induction on a counter's low `n` bits, so the
+// proof is the same for every width.
 part of debounce
 
 spec fn two_to(n: Int) -> Int {
@@ -26,4 +27,74 @@ spec fn counter_value(counters: [u64], flips: [Mask], key: Int, n: Int) -> Int {
   if n <= 0 { return 0 }
   is_set = has_bit(word_at(counters, n - 1) ^ flip_at(flips, n - 1), key)
   counter_value(counters, flips, key, n - 1) + if is_set { two_to(n - 1) } else { 0 }
+}
+
+// The keys whose counters carry into bit n, when those in `reset` are reset and then one is added.
+spec fn carry_into(counters: [u64], flips: [Mask], reset: u64, n: Int) -> u64 {
+  if n <= 0 { return u64.max_value() }
+  bit = (word_at(counters, n - 1) | reset) ^ flip_at(flips, n - 1)
+  carry_into(counters, flips, reset, n - 1) & bit
+}
+
+proof fn two_to_is_shift(n: Int) {
+  require n >= 0
+
+  claim two_to(n) == 1 << n
+
+  if n > 0 { two_to_is_shift(n - 1) }
+}
+
+proof fn starting_value_is_complement(flips: [Mask], inverted: u64, n: Int) {
+  require 0 <= n <= flips.size, n < 63
+  require every i in 0..n { (flips[i] != 0) == has_bit(inverted, i) }
+
+  claim starting_value(flips, n) == two_to(n) - 1 - Int(inverted) % (1 << n)
+
+  if n > 0 {
+    starting_value_is_complement(flips, inverted, n - 1)
+    two_to_is_shift(n - 1)
+    prove Int(inverted) % (1 << n)
+      == Int(inverted) % (1 << (n - 1)) + (if has_bit(inverted, n - 1) { 1 << (n - 1) } else { 0 })
+  }
+}
+
+proof fn one_word_advances(stored: u64, flip: u64, reset: u64, carry: u64, key: Int) {
+  require 0 <= key < 64, flip == 0 or flip == u64.max_value()
+
+  spec is_set = if has_bit(reset, key) { flip == 0 } else { has_bit(stored ^ flip, key) }
+
+  claim has_bit(carry & ((stored | reset) ^ flip), key) == (has_bit(carry, key) and is_set) by bits
+  claim has_bit(((stored | reset) ^ carry) ^ flip, key) == (is_set != has_bit(carry, key)) by bits
+}
+
+// A counter is reset if its key is in `reset`. Then it goes up by one, or overflows if it's full.
+proof fn one_counter_advances(
+  before: [u64],
+  after: [u64],
+  flips: [Mask],
+  reset: u64,
+  key: Int,
+  n: Int,
+) {
+  require 0 <= key < 64, 0 <= n <= flips.size, before.size == flips.size, after.size == flips.size
+  require every i in 0..n {
+    after[i] == (before[i] | reset) ^ carry_into(before, flips, reset, i)
+  }
+
+  spec value = if has_bit(reset, key) {
+    starting_value(flips, n)
+  } else {
+    counter_value(before, flips, key, n)
+  }
+
+  spec overflows = has_bit(carry_into(before, flips, reset, n), key)
+
+  claim overflows == (value + 1 == two_to(n))
+  claim counter_value(after, flips, key, n) == if overflows { 0 } else { value + 1 }
+
+  if n > 0 {
+    one_counter_advances(before, after, flips, reset, key, n - 1)
+    spec carry = carry_into(before, flips, reset, n - 1)
+    one_word_advances(before[n - 1], flip_at(flips, n - 1), reset, carry, key)
+  }
 }
