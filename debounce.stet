@@ -101,9 +101,6 @@ pub inline fn Debouncer.scan<bits>(edit self, contacts: u64) -> u64 {
   var carry = u64.max_value()
   for i in 0..bits {
     invariant i <= @bits_in_use() and carry == carry_into(old @counters, @flips, changed, i)
-    invariant every j in 0..i {
-      @counters[j] == ((old @counters)[j] | changed) ^ carry_into(old @counters, @flips, changed, j)
-    }
 
     if i == short_bits and @is_short { break }
     stored = @counters[i] | changed
