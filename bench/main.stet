@@ -57,7 +57,7 @@ fn main() -> u8 {
   // processor can't predict which scans will.
   for workload in [typing(), noise("all contacts noisy", u64.max_value()), noise("one noisy", 1)] {
     time<3>(workload, settle_scans)
-    time<8>(workload, settle_scans)
+    time<8>(workload, 8 * settle_scans)  // A short time would use only three of the bits.
   }
 
   0
