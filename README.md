@@ -1,5 +1,5 @@
 # steno
-A Stet package that debounces sixty-four contacts at once with vertical counters, and gathers a stenotype's chattering key presses into clean chords. A scan takes a few nanoseconds, and never allocates.
+A Stet package that debounces sixty-four contacts at once with vertical counters, and gathers a stenotype's chattering key presses into clean chords. A scan of ordinary typing averages less than two nanoseconds, and never allocates.
 
 Add it to your project with `stet add PATH_TO_THIS_FOLDER keys/steno`. This program then prints `1011`, once:
 
@@ -23,7 +23,7 @@ Scans and chords are `u64`s with a bit for each key, in which 1 means closed. If
 
 | Call | What it does |
 |-|-|
-| `Keyboard<bits>.new(settle_scans)` | Starts with every key up. It fails with `BadSettlingTime` unless `settle_scans` is from 1 to 2^bits. `bits` can be from 0 to 62, and fewer are quicker. |
+| `Keyboard<bits>.new(settle_scans)` | Starts with every key up. It fails with `BadSettlingTime` unless `settle_scans` is from 1 to 2^bits. `bits` can be from 0 to 62. Fewer are smaller, and quicker too unless `settle_scans` is 8 or less, which uses at most 3 of them. |
 | `scan(contacts)` | Takes one scan. If that ends a stroke, it returns the chord. |
 | `keys_down()` | The keys that are down now, after debouncing. |
 | `pending_chord()` | The keys of the stroke so far. |
@@ -49,15 +49,26 @@ It draws one stroke scan by scan, and then prints a sentence on paper tape:
                                                                 ^ chord
 
 ## Speed
+The times here are typical for one core of a shared x86-64 server, where they vary by a third from run to run.
+
+    stet build bench/typing.stet -o tmp/typing && tmp/typing 1 5 3 && tmp/typing 8 40 6
+
+That replays a billion scans of fast typing, one to a call:
+
+| Scans a millisecond | Settling time | `bits` | Time | Size of the `Keyboard` |
+|-|-|-|-|-|
+| 1 | 5 scans | 3 | 1.5 s | 56 bytes |
+| 8 | 40 scans | 6 | 1.5 s | 80 bytes |
+
+Scans don't all take the same time. One in which every contact agrees with its key skips the counters, and most scans of typing are like that. This times a hundred million scans of other input too:
+
     stet build bench/main.stet -o tmp/bench && tmp/bench
 
-These are typical times for a hundred million scans, on one core of a shared x86-64 server:
-
-| Input | 3 bits | 8 bits |
+| Input | 3 bits, settling in 5 | 8 bits, settling in 40 |
 |-|-|-|
-| Simulated typing | 0.2 s | 0.3 s |
-| Noise on every contact | 0.3 s | 0.7 s |
-| Noise on one contact, which defeats branch prediction | 0.7 s | 0.9 s |
+| Typing, at one scan a millisecond | 0.2 s | 0.5 s |
+| Noise on every contact | 0.35 s | 0.7 s |
+| Noise on one contact, which defeats branch prediction | 0.7 s | 0.95 s |
 
 ## What's proved
 These hold for any scans and any settling time, with counters of up to 16 bits:
@@ -68,7 +79,7 @@ These hold for any scans and any settling time, with counters of up to 16 bits:
 - A settling time is refused exactly when it's less than 1 or too long for the counters.
 
 ## What's only tested
-- Counters of more than 16 bits have one test, at 62 bits.
+- Counters of more than 16 bits are only tested at 62 bits.
 - The simulator, and the promise on its `Timing` that each stroke makes exactly its chord. test/hundred_million.stet checks every chord in a hundred million simulated scans.
 - Speed is only measured. The package hasn't been tried on a real keyboard.
 

@@ -11,7 +11,7 @@ import ./debounce { Debouncer }
 pub type BadSettlingTime = debounce.BadSettlingTime
 
 // Each key has a counter of `bits` bits, which allows a settling time of up to 2^bits scans. Fewer
-// bits make a scan quicker.
+// bits make a keyboard smaller, and can make a scan quicker.
 pub type Keyboard<bits> { debouncer: Debouncer<bits>, gatherer: Gatherer }
   // The gatherer has already seen the keys that are down, so a quiet scan can skip it.
   claim @gatherer.pending == (@gatherer.pending | @debouncer.accepted)
