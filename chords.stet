@@ -3,8 +3,6 @@
 
 pub module
 
-import hint
-
 pub type Gatherer {
   // The keys of the stroke so far, or 0 between strokes.
   pub readonly pending: u64,
@@ -17,9 +15,12 @@ pub inline fn Gatherer.add(edit self, keys_down: u64) -> u64? {
   claim result == if keys_down == 0 and old @pending != 0 { some(old @pending) } else { none }
   claim @pending == if keys_down == 0 { 0 } else { old @pending | keys_down }
 
-  @pending |= keys_down
-  if keys_down != 0 or @pending == 0 { return none }
+  // These two tests compile to a quicker scanning loop than a single condition does.
+  if keys_down != 0 {
+    @pending |= keys_down
+    return none
+  }
 
-  hint.cold_path()  // This moves what the caller does with a chord out of its scanning loop.
+  if @pending == 0 { return none }
   replace(edit @pending, 0)
 }
