@@ -1,5 +1,5 @@
 # steno
-A Stet package that debounces sixty-four contacts at once with vertical counters, and gathers a stenotype's chattering key presses into clean chords. A scan of ordinary typing averages less than two nanoseconds, and never allocates.
+A Stet package that debounces sixty-four contacts at once with vertical counters, and gathers a stenotype's chattering key presses into clean chords. A scan takes a few nanoseconds, and never allocates.
 
 Add it to your project with `stet add PATH_TO_THIS_FOLDER keys/steno`. This program then prints `1011`, once:
 
@@ -57,8 +57,8 @@ That replays a billion scans of fast typing, one to a call:
 
 | Scans a millisecond | Settling time | `bits` | Time | Size of the `Keyboard` |
 |-|-|-|-|-|
-| 1 | 5 scans | 3 | 1.5 s | 56 bytes |
-| 8 | 40 scans | 6 | 1.5 s | 80 bytes |
+| 1 | 5 scans | 3 | 1.6 s | 56 bytes |
+| 8 | 40 scans | 6 | 1.6 s | 80 bytes |
 
 Scans don't all take the same time. One in which every contact agrees with its key skips the counters, and most scans of typing are like that. This times a hundred million scans of other input too:
 
@@ -67,8 +67,8 @@ Scans don't all take the same time. One in which every contact agrees with its k
 | Input | 3 bits, settling in 5 | 8 bits, settling in 40 |
 |-|-|-|
 | Typing, at one scan a millisecond | 0.2 s | 0.5 s |
-| Noise on every contact | 0.35 s | 0.7 s |
-| Noise on one contact, which defeats branch prediction | 0.7 s | 0.95 s |
+| Noise on every contact | 0.4 s | 0.8 s |
+| Noise on one contact, which defeats branch prediction | 0.7 s | 1 s |
 
 ## What's proved
 These hold for any scans and any settling time, with counters of up to 16 bits:
