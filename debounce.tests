@@ -46,6 +46,14 @@ test "keys settle on exactly the right scan, at every settling time of 8 bits" {
   for settle_scans in 1..=256 { expect_exact_settling<8>(settle_scans) }
 }
 
+test "a settling time of more than 16 bits is counted out in full" {
+  expect_exact_settling<17>(each(65_537, 70_000, 1 << 17))
+}
+
+test "so is one of more than a million scans, in the widest counters" {
+  expect_exact_settling<62>(1_100_000)
+}
+
 test "the narrowest and the widest counters work too" {
   expect_exact_settling<0>(1)
   expect_exact_settling<16>(65_536)
@@ -73,6 +81,21 @@ test "busy contacts match sixty-four separate counters" (seed: u64) {
   expect_same_as_plain<1>(1 + Int(seed % 2), seed)
   expect_same_as_plain<3>(1 + Int(seed % 8), seed)
   expect_same_as_plain<5>(1 + Int(seed % 32), seed)
+}
+
+// Every counter of more than 3 bits gets a time that it counts in three words, and one that it
+// counts in all of them.
+fn expect_same_as_plain_up_to<bits>(seed: u64) {
+  expect_same_as_plain<bits>(min(1 + Int(seed % 8), 1 << bits), seed)
+  expect_same_as_plain<bits>(min(9 + Int(seed % 8), 1 << bits), seed)
+  if bits > 0 { expect_same_as_plain_up_to<bits - 1>(seed) }
+}
+
+test "they match at every width" { expect_same_as_plain_up_to<62>(each(0, 4, 7)) }
+
+test "they match when the settling time has more than 16 bits" {
+  set_time_limit(120s)
+  expect_same_as_plain<17>(70_000, seed: 1)
 }
 
 // Busy contacts hardly ever all agree with their keys, so this is what tries that shortcut.
