@@ -8,7 +8,11 @@ pub type Gatherer {
   pub readonly pending: u64,
 }
 
-pub fn Gatherer.new() -> Gatherer { Gatherer { pending: 0 } }
+pub fn Gatherer.new() -> Gatherer {
+  claim result.pending == 0
+
+  Gatherer { pending: 0 }
+}
 
 // Takes the keys that are down now. If that ends a stroke, it returns the stroke's chord.
 pub inline fn Gatherer.add(edit self, keys_down: u64) -> u64? {

@@ -50,7 +50,13 @@ BadSettlingTime is Shown {
 pub fn Debouncer.new<bits>(settle_scans: Int) -> Debouncer<bits> fails BadSettlingTime {
   require bits < 63  // The longest settling time has to fit in an Int.
 
+  claim never panics
+  claim terminates
   claim succeeds == (1 <= settle_scans <= 1 << bits)
+  claim if fails BadSettlingTime { scans, max_scans: most } {
+    scans == settle_scans and most == 1 << bits
+  }
+
   claim if succeeds {
     result.settle_scans() == settle_scans and result.accepted == 0
   }

@@ -22,6 +22,19 @@ pub type Keyboard<bits> { debouncer: Debouncer<bits>, gatherer: Gatherer }
 pub fn Keyboard.new<bits>(settle_scans: Int) -> Keyboard<bits> fails BadSettlingTime {
   require bits < 63  // The longest settling time has to fit in an Int.
 
+  claim never panics
+  claim terminates
+  claim succeeds == (1 <= settle_scans <= 1 << bits)
+  claim if succeeds {
+    result.settle_scans() == settle_scans
+      and result.keys_down() == 0
+      and result.pending_chord() == 0
+  }
+
+  claim if succeeds {
+    every key in 0..64 { result.counter(key).streak == 0 }
+  }
+
   Keyboard { debouncer: Debouncer<bits>.new(settle_scans), gatherer: Gatherer.new() }
 }
 
@@ -30,6 +43,13 @@ pub inline fn Keyboard.scan<bits>(edit self, contacts: u64) -> u64? {
   claim never allocates
   claim never panics
   claim terminates
+  claim @settle_scans() == (old self).settle_scans()
+
+  // Each key does what an ordinary counter of its own would.
+  claim every key in 0..64 {
+    @counter(key) == (old self).counter(key).after(has_bit(contacts, key), @settle_scans())
+  }
+
   claim result
     == if @keys_down() == 0 and (old self).pending_chord() != 0 {
       some((old self).pending_chord())
