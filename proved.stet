@@ -1,8 +1,18 @@
-// Rules about a whole history of scans, in a writer's terms, with no mention of counts. Each is
-// about the last scan of any list, and so about every scan.
+// Rules about a whole history of scans. Each is about the last scan of any list, and so about every
+// scan.
 //
 // This file is only here for its proofs, and the package's users can't import it.
+import ./debounce { Counter }
 import ./steno { Keyboard }
+
+part proofs/proved
+
+// What one key's ordinary counter holds after these scans.
+spec fn counter_after(settle_scans: Int, scans: [u64], key: Int) -> Counter {
+  contacts = scans.last() else return Counter { is_down: false, streak: 0 }
+  before = counter_after(settle_scans, scans[..scans.size - 1], key)
+  before.after(has_bit(contacts, key), settle_scans)
+}
 
 // Whether a key's contact read this way in each of the last `count` scans.
 spec fn stayed(scans: [u64], count: Int, key: Int, is_closed: Bool) -> Bool {
@@ -14,9 +24,16 @@ spec fn stayed(scans: [u64], count: Int, key: Int, is_closed: Bool) -> Bool {
 fn follow_key<bits>(settle_scans: Int, scans: [u64], key: Int) -> (u64, u64) {
   require 0 <= key < 64
 
+  claim never panics
   claim succeeds == (1 <= settle_scans <= 1 << bits)
 
-  // A glitch never registers.
+  // The key is where an ordinary counter of its own would have it.
+  claim if succeeds {
+    has_bit(result.1, key) == counter_after(settle_scans, scans, key).is_down
+  }
+
+  // A glitch never registers. This and the next don't mention the counter, so they'd catch a slip
+  // in its definition.
   claim if succeeds and has_bit(result.0, key) != has_bit(result.1, key) {
     stayed(scans, settle_scans, key, has_bit(result.1, key))
   }
@@ -28,22 +45,15 @@ fn follow_key<bits>(settle_scans: Int, scans: [u64], key: Int) -> (u64, u64) {
 
   var keyboard = Keyboard<bits>.new(settle_scans), before: u64 = 0
   for at, contacts in scans {
-    invariant stayed(
-      scans[..at],
-      keyboard.counter(key).streak,
-      key,
-      not keyboard.counter(key).is_down,
-    )
-    invariant keyboard.counter(key).streak == at
-      or has_bit(scans[at - keyboard.counter(key).streak - 1], key) == keyboard.counter(key).is_down
-    invariant if has_bit(before, key) != keyboard.counter(key).is_down {
-      stayed(scans[..at], settle_scans, key, keyboard.counter(key).is_down)
-    }
+    invariant keyboard.counter(key) == counter_after(settle_scans, scans[..at], key)
+    invariant has_bit(before, key)
+      == counter_after(settle_scans, scans[..max(at - 1, 0)], key).is_down
 
     before = keyboard.keys_down()
     _ = keyboard.scan(contacts)
   }
 
+  proof counter_follows_steady_contact(settle_scans, scans, key)
   (before, keyboard.keys_down())
 }
 
@@ -67,6 +77,7 @@ spec fn is_right_chord(history: [u64], chord: u64?) -> Bool {
 }
 
 fn follow_strokes<bits>(settle_scans: Int, scans: [u64]) -> Outcome {
+  claim never panics
   claim succeeds == (1 <= settle_scans <= 1 << bits)
   claim if succeeds { is_right_chord(result.history, result.chord) }
 
