@@ -71,7 +71,7 @@ Scans don't all take the same time. One in which every contact agrees with its k
 | Noise on one contact, which defeats branch prediction | 0.7 s | 1 s |
 
 ## What's proved
-These hold for any scans and any settling time, with counters of up to 16 bits:
+These hold for any scans and any settling time, at every width of counter from 0 to 62 bits:
 - Each key behaves as if it had an ordinary counter of its own, scan for scan (debounce.stet).
 - A key changes state only if its contact has read the new way for the whole settling time, so a shorter glitch never registers. If it has read one way for that long, the key is in that state (proved.stet).
 - A chord comes out on the scan that accepts a stroke's last release, and on no other. It has exactly the keys that were accepted during that stroke (proved.stet).
@@ -79,7 +79,6 @@ These hold for any scans and any settling time, with counters of up to 16 bits:
 - A settling time is refused exactly when it's less than 1 or too long for the counters.
 
 ## What's only tested
-- Counters of more than 16 bits are only tested at 62 bits.
 - The simulator, and the promise on its `Timing` that each stroke makes exactly its chord. test/hundred_million.stet checks every chord in a hundred million simulated scans.
 - Speed is only measured. The package hasn't been tried on a real keyboard.
 

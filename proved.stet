@@ -94,10 +94,11 @@ fn follow_strokes<bits>(settle_scans: Int, scans: [u64]) -> Outcome {
 
 // A generic function is proved for the sizes that it's called with, and this calls both with every
 // width up to `bits`.
-fn follow_at_each_width<bits>(scans: [u64]) {
+fn follow_at_widths_up_to<bits>(scans: [u64]) {
   _ = follow_key<bits>(1, scans, 0)
   _ = follow_strokes<bits>(1, scans)
-  if bits > 0 { follow_at_each_width<bits - 1>(scans) }
+  if bits > 0 { follow_at_widths_up_to<bits - 1>(scans) }
 }
 
-pub fn follow_up_to_16_bits(scans: [u64]) { follow_at_each_width<16>(scans) }
+// This has to be the widest that `Keyboard.new` allows.
+pub fn follow_at_every_width(scans: [u64]) { follow_at_widths_up_to<62>(scans) }
