@@ -2,6 +2,7 @@
 // scan.
 //
 // This file is only here for its proofs, and the package's users can't import it.
+import lemmas
 import ./debounce { Counter }
 import ./steno { Keyboard }
 
@@ -92,11 +93,72 @@ fn follow_strokes<bits>(settle_scans: Int, scans: [u64]) -> Outcome {
   Outcome { history, chord }
 }
 
-// A generic function is proved for the sizes that it's called with, and this calls both with every
+data Stroke {
+  // The index of the first scan after the previous chord.
+  start: Int,
+  // What the last scan returned, and what was left pending.
+  chord: u64?,
+  pending: u64,
+}
+
+// Whether a key's contact had been closed for the whole settling time, at any scan from `start` on.
+spec fn was_held(settle_scans: Int, scans: [u64], start: Int, key: Int) -> Bool {
+  if scans.size == 0 or scans.size <= start { return false }
+  stayed(scans, settle_scans, key, true)
+    or was_held(settle_scans, scans[..scans.size - 1], start, key)
+}
+
+spec fn ends_at_rest(settle_scans: Int, scans: [u64]) -> Bool {
+  0 <= settle_scans <= scans.size
+    and every at in scans.size - settle_scans..scans.size { scans[at] == 0 }
+}
+
+// What must never happen to a writer. These claims go straight from the contacts to the chords, so
+// they don't depend on what the keyboard says about the keys that are down.
+fn follow_writer<bits>(settle_scans: Int, scans: [u64], key: Int) -> Stroke {
+  require 0 <= key < 64
+
+  claim never panics
+  claim succeeds == (1 <= settle_scans <= 1 << bits)
+
+  // No key that was held is missing from its chord, and no other key is in it.
+  claim if succeeds {
+    has_bit(result.chord else result.pending, key)
+      == was_held(settle_scans, scans, result.start, key)
+  }
+
+  // No chord is empty, or leaves keys behind for the next one.
+  claim if succeeds and result.chord is some(keys) { keys != 0 and result.pending == 0 }
+
+  // No chord is held back once the writer has let go.
+  claim if succeeds and ends_at_rest(settle_scans, scans) { result.pending == 0 }
+
+  var keyboard = Keyboard<bits>.new(settle_scans), start = 0, chord: u64? = none
+  for at, contacts in scans {
+    invariant every each_key in 0..64 {
+      keyboard.counter(each_key) == counter_after(settle_scans, scans[..at], each_key)
+    }
+
+    invariant 0 <= start <= at
+    invariant if chord is some(keys) { keys != 0 and keyboard.pending_chord() == 0 }
+    invariant has_bit(chord else keyboard.pending_chord(), key)
+      == was_held(settle_scans, scans[..at], start, key)
+
+    if chord is not none { start = at }
+    chord = keyboard.scan(contacts)
+    proof counter_follows_steady_contact(settle_scans, scans[..at + 1], key)
+  }
+
+  proof rest_releases_every_key(settle_scans, scans, keyboard.keys_down())
+  Stroke { start, chord, pending: keyboard.pending_chord() }
+}
+
+// A generic function is proved for the sizes that it's called with, and this calls each with every
 // width up to `bits`.
 fn follow_at_widths_up_to<bits>(scans: [u64]) {
   _ = follow_key<bits>(1, scans, 0)
   _ = follow_strokes<bits>(1, scans)
+  _ = follow_writer<bits>(1, scans, 0)
   if bits > 0 { follow_at_widths_up_to<bits - 1>(scans) }
 }
 

@@ -34,3 +34,20 @@ proof fn counter_follows_steady_contact(settle_scans: Int, scans: [u64], key: In
     streak_is_last_run(settle_scans, scans[..scans.size - 1], key)
   }
 }
+
+proof fn rest_releases_every_key(settle_scans: Int, scans: [u64], keys_down: u64) {
+  require settle_scans >= 1
+  require every key in 0..64 {
+    has_bit(keys_down, key) == counter_after(settle_scans, scans, key).is_down
+  }
+
+  claim if ends_at_rest(settle_scans, scans) { keys_down == 0 }
+
+  if ends_at_rest(settle_scans, scans) {
+    prove every key in 0..64 { not has_bit(keys_down, key) } by {
+      counter_follows_steady_contact(settle_scans, scans, key)
+    }
+
+    lemmas.same_bits_are_equal(keys_down, 0)
+  }
+}
