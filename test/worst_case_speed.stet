@@ -1,0 +1,38 @@
+// Expects a hundred million scans to take seconds at most, on the input that's slowest to scan.
+//
+// The limits are some fifteen times what this takes, so that a slow or busy machine still passes.
+import random
+import steno { Keyboard }
+
+const recording_size = 1_000_000
+const replays = 100
+
+data TooSlow { bits: Int, took: Duration, limit: Duration }
+
+fn expect_within<bits>(limit: Duration, noisy_contacts: u64) {
+  var rng = random.new(1)
+  recording = List.filled_by(recording_size, _ => rng.next() & noisy_contacts)
+
+  // This is the shortest settling time that uses every word of the counters.
+  var keyboard = Keyboard<bits>.new(min(9, 1 << bits)), chords = 0
+  start = Clock.monotonic()
+  for _ in 0..replays {
+    for contacts in recording {
+      if keyboard.scan(contacts) is not none { chords += 1 }
+    }
+  }
+
+  // The chords are printed so that the compiler can't leave the scans out.
+  took = Clock.monotonic() - start
+  Console.print("{bits} bits: {chords} chords in {took}")
+  if took > limit { fail TooSlow { bits, took, limit } }
+}
+
+fn main() {
+  // With every contact noisy, no scan takes the shortcut for a quiet keyboard. With just one, the
+  // processor can't predict which scans will.
+  for noisy_contacts in [u64.max_value(), 1] {
+    expect_within<3>(10s, noisy_contacts)
+    expect_within<62>(40s, noisy_contacts)
+  }
+}
