@@ -28,6 +28,64 @@ test "chatter alone, or glitches alone, spoil the chords if the settling time is
   expect chords_in(scans, 5) == struck
 }
 
+// The tests of the keyboard count on the simulator, and would still pass if it got tamer. So these
+// two expect it to use the whole of each range in its Timing, and no more.
+
+test "each contact lands, lifts and chatters over the whole of the time that it's allowed" {
+  timing = Timing { roll_scans: 3, bounce_scans: 6, hold_scans: 2, rest_scans: 2, glitch_scans: 0 }
+  is_press = each(true, false)
+  half_stroke = 3 + 6 + 2
+  scans = record(1, timing, List.filled(200, u64.max_value()))
+  expect scans.size == 200 * 2 * half_stroke
+
+  for key in 0..64 {
+    var first_touches = Set<Int>(), bounces = Set<Int>()
+    for stroke in scans.chunks(2 * half_stroke) {
+      half = if is_press { stroke[..half_stroke] } else { stroke[half_stroke..] }
+      has_moved = half.map(contacts => (((contacts >> key) & 1) == 1) == is_press)
+      first_touch = has_moved.find(true) else panic("the contact should move")
+      first_touches.add(first_touch)
+      if has_moved[first_touch..].find_last_where(moved => not moved) is some(at) {
+        bounces.add(at + 1)
+      }
+    }
+
+    // The shortest bounce is one touch and one miss.
+    expect first_touches == Set.of([0, 1, 2, 3]) and bounces == Set.of([2, 3, 4, 5, 6])
+  }
+}
+
+test "half of all holds and rests have a glitch, on any one contact and of any length allowed" {
+  timing = Timing { roll_scans: 0, bounce_scans: 0, hold_scans: 4, rest_scans: 4, glitch_scans: 3 }
+  chord: u64 = 0xffff_0000_ffff_0000
+  var machine = Stenotype.new(1, timing)
+  var in_holds = List<(u64, Int)>()
+  var in_rests = List<(u64, Int)>()
+  for _ in 0..2000 {
+    var scans = List<u64>()
+    machine.strike(chord, contacts => scans.push(contacts))
+    hold_size = 1 + (scans.find_last_where(contacts => contacts == chord) else 0)
+    if glitch_in(scans[..hold_size], chord) is some(glitch) { in_holds.push(glitch) }
+    if glitch_in(scans[hold_size..], 0) is some(glitch) { in_rests.push(glitch) }
+  }
+
+  for glitches in [in_holds, in_rests] {
+    expect 900 <= glitches.size <= 1100
+    expect Set.of(glitches.map(glitch => glitch.0))
+      == Set.of(List.filled_by(64, key => u64(1) << key))
+    expect Set.of(glitches.map(glitch => glitch.1)) == Set.of([1, 2, 3])
+  }
+}
+
+// Returns the contacts that read wrongly, and for how many scans.
+fn glitch_in(scans: [u64], steady: u64) -> (u64, Int)? {
+  expect scans.first() == steady and scans.last() == steady
+  start = try scans.find_where(contacts => contacts != steady)
+  length = scans.count(contacts => contacts != steady)
+  expect scans[start..start + length].all(contacts => contacts == scans[start])
+  (scans[start] ^ steady, length)
+}
+
 type SettleScans = Int where 1 <= it <= 16
 type RollScans = Int where 0 <= it <= 20
 
@@ -46,6 +104,24 @@ test "each chord that's struck comes out once, under the worst timing that's pro
   }
 
   // Striking no keys gives only glitches.
+  expect chords_in(record(seed, timing, struck), settle_scans) == struck.filter(chord => chord != 0)
+}
+
+test "and under any other timing that's promised to work" (
+  seed: u64,
+  settle_scans: SettleScans,
+  roll_scans: RollScans,
+  slack: (u8, u8, u8, u8),
+  struck: List<u64>,
+) {
+  timing = Timing {
+    roll_scans,
+    bounce_scans: Int(slack.0) % settle_scans,
+    hold_scans: 2 * settle_scans + Int(slack.1),
+    rest_scans: 2 * settle_scans + Int(slack.2),
+    glitch_scans: Int(slack.3) % settle_scans,
+  }
+
   expect chords_in(record(seed, timing, struck), settle_scans) == struck.filter(chord => chord != 0)
 }
 
