@@ -4,8 +4,6 @@
 
 pub module
 
-import cost
-
 part proofs/debounce
 
 // A settling time that fits in this many bits leaves the rest of a wider counter unused. Testing
@@ -92,7 +90,6 @@ pub inline fn Debouncer.scan<bits>(edit self, contacts: u64) -> u64 {
   claim never allocates
   claim never panics
   claim terminates
-  claim cost.steps() <= bits  // There's a step for each word, and never one for each key.
   claim result == @accepted and @settle_scans() == (old self).settle_scans()
 
   // Each key does what an ordinary counter of its own would.

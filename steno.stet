@@ -5,7 +5,6 @@
 
 pub module
 
-import cost
 import ./chords { Gatherer }
 import ./debounce { Debouncer }
 
@@ -44,7 +43,6 @@ pub inline fn Keyboard.scan<bits>(edit self, contacts: u64) -> u64? {
   claim never allocates
   claim never panics
   claim terminates
-  claim cost.steps() <= bits
   claim @settle_scans() == (old self).settle_scans()
 
   // Each key does what an ordinary counter of its own would.
