@@ -2,7 +2,6 @@
 // scan.
 //
 // This file is only here for its proofs, and the package's users can't import it.
-import lemmas
 import ./debounce { Counter }
 import ./steno { Keyboard }
 

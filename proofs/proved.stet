@@ -29,7 +29,6 @@ proof fn counter_follows_steady_contact(settle_scans: Int, scans: [u64], key: In
     stayed(scans, settle_scans, key, is_down)
   }
 
-  streak_is_last_run(settle_scans, scans, key)
   if scans.size > 0 {
     streak_is_last_run(settle_scans, scans[..scans.size - 1], key)
   }
@@ -47,7 +46,5 @@ proof fn rest_releases_every_key(settle_scans: Int, scans: [u64], keys_down: u64
     prove every key in 0..64 { not has_bit(keys_down, key) } by {
       counter_follows_steady_contact(settle_scans, scans, key)
     }
-
-    lemmas.same_bits_are_equal(keys_down, 0)
   }
 }
