@@ -72,14 +72,22 @@ Scans don't all take the same time. One in which every contact agrees with its k
 
 ## What's proved
 These hold for any scans and any settling time, at every width of counter from 0 to 62 bits:
-- Each key behaves as if it had an ordinary counter of its own, scan for scan (debounce.stet).
+- Each key behaves as if it had an ordinary counter of its own, scan for scan (debounce.stet, steno.stet, proved.stet).
 - A key changes state only if its contact has read the new way for the whole settling time, so a shorter glitch never registers. If it has read one way for that long, the key is in that state (proved.stet).
 - A chord comes out on the scan that accepts a stroke's last release, and on no other. It has exactly the keys that were accepted during that stroke (proved.stet).
-- A scan never allocates, panics or loops forever.
-- A settling time is refused exactly when it's less than 1 or too long for the counters.
+- A key is in a chord exactly when, at some scan since the previous chord, its contact had been closed for the whole settling time. No chord is empty, and none is held back once every contact has been open for that long (proved.stet).
+- A scan never panics or loops forever, and nor does making a keyboard.
+- A settling time is refused exactly when it's less than 1 or too long for the counters. The refusal holds that time and the longest that's allowed (debounce.stet).
+
+The compiler also checks, at each of those widths, that a scan never allocates.
+
+The proofs stop at this package's calls. They say nothing about how firmware reads its contacts, or how evenly its scans are spaced. The check on allocating is of this package's own native build, and not of an importer's program or of JavaScript. `bits` of more than 62 is a caller's mistake, which `new` stops with a `require`, and not with `BadSettlingTime`.
 
 ## What's only tested
-- The simulator, and the promise on its `Timing` that each stroke makes exactly its chord. test/hundred_million.stet checks every chord in a hundred million simulated scans.
-- Speed is only measured. The package hasn't been tried on a real keyboard.
+- The simulator: that its chatter and glitches fill the ranges in its `Timing`, and the promise there that each stroke makes exactly its chord. test/hundred_million.stet checks every chord in a hundred million simulated scans.
+- Speed. test/worst_case_speed.stet fails if a hundred million noisy scans take more than 10 s with 3 bits, or 40 s with 62. That's some fifteen times what they take, so only the benchmarks would show a smaller slowdown.
+- The wording of a refusal, and the demo.
 
-The tests also compare keys and chords with sixty-four plain counters, in plain.tests.
+The tests also compare keys at every width, and chords at 3 and 6 bits, with the sixty-four plain counters in plain.tests. The longest settling time that they count out is 1,100,000 scans, so longer ones rest on the proofs alone.
+
+The package hasn't been tried on a real keyboard.
