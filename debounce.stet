@@ -48,7 +48,9 @@ BadSettlingTime is Shown {
 // Starts with every key up. A key changes state once `settle_scans` scans in a row have differed
 // from it, so 1 turns debouncing off.
 pub fn Debouncer.new<bits>(settle_scans: Int) -> Debouncer<bits> fails BadSettlingTime {
-  require bits < 63  // The longest settling time has to fit in an Int.
+  // The longest settling time has to fit in an Int. The second line stops an importer's release.
+  require bits < 63
+  proved require bits < 63
 
   claim never panics
   claim terminates

@@ -20,7 +20,9 @@ pub type Keyboard<bits> { debouncer: Debouncer<bits>, gatherer: Gatherer }
 // Starts with every key up. A key changes state once `settle_scans` scans in a row have differed
 // from it, so 1 turns debouncing off.
 pub fn Keyboard.new<bits>(settle_scans: Int) -> Keyboard<bits> fails BadSettlingTime {
-  require bits < 63  // The longest settling time has to fit in an Int.
+  // The longest settling time has to fit in an Int. The second line stops an importer's release.
+  require bits < 63
+  proved require bits < 63
 
   claim never panics
   claim terminates
