@@ -77,7 +77,7 @@ These hold for any scans and any settling time, at every width of counter from 0
 - A chord comes out on the scan that accepts a stroke's last release, and on no other. It has exactly the keys that were accepted during that stroke (proved.stet).
 - A key is in a chord exactly when, at some scan since the previous chord, its contact had been closed for the whole settling time. No chord is empty, and none is held back once every contact has been open for that long (proved.stet).
 - A scan never panics or loops forever, and nor does making a keyboard.
-- A settling time is refused exactly when it's less than 1 or too long for the counters. The refusal holds that time and the longest that's allowed (debounce.stet).
+- A settling time is refused exactly when it's less than 1 or too long for the counters. The refusal holds that time and the longest that's allowed (debounce.stet, steno.stet).
 
 The compiler also checks, at each of those widths, that a scan never allocates.
 

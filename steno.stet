@@ -27,6 +27,10 @@ pub fn Keyboard.new<bits>(settle_scans: Int) -> Keyboard<bits> fails BadSettling
   claim never panics
   claim terminates
   claim succeeds == (1 <= settle_scans <= 1 << bits)
+  claim if fails BadSettlingTime { scans, max_scans: most } {
+    scans == settle_scans and most == 1 << bits
+  }
+
   claim if succeeds {
     result.settle_scans() == settle_scans
       and result.keys_down() == 0

@@ -35,7 +35,8 @@ test "a stroke can be watched as it builds up" {
 }
 
 test "a bad settling time is refused" {
-  expect Keyboard<2>.new(each(0, 5)) fails BadSettlingTime { max_scans: 4, .. }
+  expect Keyboard<2>.new(0) fails BadSettlingTime { scans: 0, max_scans: 4 }
+  expect Keyboard<2>.new(5) fails BadSettlingTime { scans: 5, max_scans: 4 }
 }
 
 type SettleScans = Int where 1 <= it <= 8
