@@ -84,7 +84,7 @@ The compiler also checks, at each of those widths, that a scan never allocates.
 The proofs stop at this package's calls. They say nothing about how firmware reads its contacts, or how evenly its scans are spaced. The check on allocating is of this package's own native build, and not of an importer's program or of JavaScript. `bits` of more than 62 is a caller's mistake, and not a `BadSettlingTime`: `stet prove` and `stet release` refuse the caller's program, and any other build panics in `new`.
 
 ## What's only tested
-- The simulator: that its chatter and glitches fill the ranges in its `Timing`, and the promise there that each stroke makes exactly its chord. test/hundred_million.stet checks every chord in a hundred million simulated scans.
+- The simulator: that its chatter and glitches fill the ranges in its `Timing`, that its contacts don't move in step, and the promise there that each stroke makes exactly its chord. test/hundred_million.stet checks every chord in a hundred million simulated scans.
 - Speed. test/worst_case_speed.stet fails if a hundred million noisy scans take more than 10 s with 3 bits, or 40 s with 62. That's some fifteen times what they take, so only the benchmarks would show a smaller slowdown.
 - That an importer's release refuses counters that are too wide (test/too_wide.sh).
 - The wording of a refusal, and the demo.

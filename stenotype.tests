@@ -29,7 +29,7 @@ test "chatter alone, or glitches alone, spoil the chords if the settling time is
 }
 
 // The tests of the keyboard count on the simulator, and would still pass if it got tamer. So these
-// two expect it to use the whole of each range in its Timing, and no more.
+// three expect it to use the whole of each range in its Timing, and no more.
 
 test "each contact lands, lifts and chatters over the whole of the time that it's allowed" {
   timing = Timing { roll_scans: 3, bounce_scans: 6, hold_scans: 2, rest_scans: 2, glitch_scans: 0 }
@@ -55,35 +55,65 @@ test "each contact lands, lifts and chatters over the whole of the time that it'
   }
 }
 
-test "half of all holds and rests have a glitch, on any one contact and of any length allowed" {
+test "a contact moves in every way that's allowed, whatever its neighbor does" {
+  timing = Timing { roll_scans: 1, bounce_scans: 3, hold_scans: 2, rest_scans: 2, glitch_scans: 0 }
+  is_press = each(true, false)
+  half_stroke = 1 + 3 + 2
+  var pairs = Set<(Text, Text)>()
+  for stroke in record(1, timing, List.filled(500, u64.max_value())).chunks(2 * half_stroke) {
+    moves = if is_press { stroke[..4] } else { stroke[half_stroke..half_stroke + 4] }
+    drawings = List.filled_by(64, key => drawing(moves, key, is_press))
+    for key in 1..64 { pairs.add((drawings[key - 1], drawings[key])) }
+  }
+
+  // It first touches on the first scan or the second, and the two scans after that can be anything.
+  allowed = ["####", "##_#", "#_##", "#__#", "_###", "_##_", "_#_#", "_#__"]
+  expect pairs.size == allowed.size * allowed.size
+  expect pairs.all(pair => allowed.has(pair.0) and allowed.has(pair.1))
+}
+
+// Has a # for each scan in which a key's contact reads this way, and a _ for each other scan.
+fn drawing(scans: [u64], key: Int, is_closed: Bool) -> Text {
+  var line = ""
+  for contacts in scans {
+    line.push(if (((contacts >> key) & 1) == 1) == is_closed { '#' } else { '_' })
+  }
+
+  line
+}
+
+data Glitch { contacts: u64, start: Int, length: Int }
+
+test "half of all holds and rests have a glitch, on any one contact, at any time and length" {
   timing = Timing { roll_scans: 0, bounce_scans: 0, hold_scans: 4, rest_scans: 4, glitch_scans: 3 }
   chord: u64 = 0xffff_0000_ffff_0000
   var machine = Stenotype.new(1, timing)
-  var in_holds = List<(u64, Int)>()
-  var in_rests = List<(u64, Int)>()
+  var in_holds = List<Glitch>(), in_rests = List<Glitch>()
   for _ in 0..2000 {
     var scans = List<u64>()
     machine.strike(chord, contacts => scans.push(contacts))
     hold_size = 1 + (scans.find_last_where(contacts => contacts == chord) else 0)
+    expect scans[..hold_size].count(contacts => contacts == chord) == timing.hold_scans
+    expect scans[hold_size..].count(contacts => contacts == 0) == timing.rest_scans
     if glitch_in(scans[..hold_size], chord) is some(glitch) { in_holds.push(glitch) }
     if glitch_in(scans[hold_size..], 0) is some(glitch) { in_rests.push(glitch) }
   }
 
   for glitches in [in_holds, in_rests] {
     expect 900 <= glitches.size <= 1100
-    expect Set.of(glitches.map(glitch => glitch.0))
+    expect Set.of(glitches.map(glitch => glitch.contacts))
       == Set.of(List.filled_by(64, key => u64(1) << key))
-    expect Set.of(glitches.map(glitch => glitch.1)) == Set.of([1, 2, 3])
+    expect Set.of(glitches.map(glitch => glitch.start)) == Set.of([1, 2, 3])
+    expect Set.of(glitches.map(glitch => glitch.length)) == Set.of([1, 2, 3])
   }
 }
 
-// Returns the contacts that read wrongly, and for how many scans.
-fn glitch_in(scans: [u64], steady: u64) -> (u64, Int)? {
+fn glitch_in(scans: [u64], steady: u64) -> Glitch? {
   expect scans.first() == steady and scans.last() == steady
   start = try scans.find_where(contacts => contacts != steady)
   length = scans.count(contacts => contacts != steady)
   expect scans[start..start + length].all(contacts => contacts == scans[start])
-  (scans[start] ^ steady, length)
+  Glitch { contacts: scans[start] ^ steady, start, length }
 }
 
 type SettleScans = Int where 1 <= it <= 16
