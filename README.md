@@ -85,7 +85,7 @@ The proofs stop at this package's calls. They say nothing about how firmware rea
 
 ## What's only tested
 - The simulator: that its chatter and glitches fill the ranges in its `Timing`, that its contacts don't move in step, and the promise there that each stroke makes exactly its chord. test/hundred_million.stet checks every chord in a hundred million simulated scans.
-- Speed. test/worst_case_speed.stet fails if a hundred million noisy scans take more than 10 s with 3 bits, or 40 s with 62. That's some fifteen times what they take, so only the benchmarks would show a smaller slowdown.
+- Speed. test/worst_case_speed.stet fails if a hundred million noisy scans take more than 10 s of CPU time with 3 bits, or 40 s with 62. That's about ten times what they take, or more, so only the benchmarks would show a smaller slowdown.
 - That an importer's release refuses counters that are too wide (test/too_wide.sh).
 - The wording of a refusal, and the demo.
 

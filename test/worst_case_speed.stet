@@ -1,13 +1,19 @@
 // Expects a hundred million scans to take seconds at most, on the input that's slowest to scan.
 //
-// The limits are some fifteen times what this takes, so that a slow or busy machine still passes.
+// It counts CPU time, so that a busy machine still passes. For a slow one, the limits are about ten
+// times what this takes, or more.
 import random
 import steno { Keyboard }
+import unix
 
 const recording_size = 1_000_000
 const replays = 100
 
 data TooSlow { bits: Int, took: Duration, limit: Duration }
+
+fn cpu_time() -> Duration {
+  Duration.from_ms(unix.Process.read_clock(:thread) / 1_000_000)
+}
 
 fn expect_within<bits>(limit: Duration, noisy_contacts: u64) {
   var rng = random.new(1)
@@ -15,7 +21,7 @@ fn expect_within<bits>(limit: Duration, noisy_contacts: u64) {
 
   // This is the shortest settling time that uses every word of the counters.
   var keyboard = Keyboard<bits>.new(min(9, 1 << bits)), chords = 0
-  start = Clock.monotonic()
+  start = cpu_time()
   for _ in 0..replays {
     for contacts in recording {
       if keyboard.scan(contacts) is not none { chords += 1 }
@@ -23,7 +29,7 @@ fn expect_within<bits>(limit: Duration, noisy_contacts: u64) {
   }
 
   // The chords are printed so that the compiler can't leave the scans out.
-  took = Clock.monotonic() - start
+  took = cpu_time() - start
   Console.print("{bits} bits: {chords} chords in {took}")
   if took > limit { fail TooSlow { bits, took, limit } }
 }
