@@ -1,8 +1,8 @@
 # Notes
 
 ## Open questions
-- **Do keys that are down at power-on make a chord?** SPEC.md doesn't say. They do: every key starts up, so they count as presses once they settle.
-- **Should a stuck key be given up on?** SPEC.md delivers a chord only "once all keys are up", so a stuck key holds the chord back for as long as it's stuck. Firmware can mask that contact out of its scans.
+- **Do keys that are down at power-on make a chord?** SPEC.md doesn't say. They do: every key starts up, so they count as presses once they settle. The alternative is to ignore each key until it has been seen up.
+- **Should a stuck key be given up on?** SPEC.md delivers a chord only "once all keys are up", so a stuck key holds the chord back for as long as it's stuck. Firmware can mask that contact out of its scans, but then all the strokes since it stuck come out as one chord, with the stuck key in it, unless the firmware also makes a new `Keyboard`. The alternative is to give up on a key after a set time.
 
 ## Rules that must always hold
 1. Each key behaves as if it had an ordinary counter of its own, scan for scan, whatever the other keys do.

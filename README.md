@@ -81,7 +81,7 @@ These hold for any scans and any settling time, at every width of counter from 0
 
 The compiler also checks, at each of those widths, that a scan never allocates.
 
-The proofs stop at this package's calls. They say nothing about how firmware reads its contacts, or how evenly its scans are spaced. The check on allocating is of this package's own native build, and not of an importer's program or of JavaScript. `bits` of more than 62 is a caller's mistake, and not a `BadSettlingTime`: `stet prove` and `stet release` refuse the caller's program, and any other build panics in `new`.
+The proofs stop at this package's calls. They say nothing about how firmware reads its contacts, or how evenly its scans are spaced. The check on allocating is of this package's own native build, and not of an importer's program or of JavaScript. To check a native program of yours, put `claim never allocates` on the function that scans. `bits` of more than 62 is a caller's mistake, and not a `BadSettlingTime`: `stet prove` and `stet release` refuse the caller's program, and any other build panics in `new`.
 
 ## What's only tested
 - The simulator: that its chatter and glitches fill the ranges in its `Timing`, that its contacts don't move in step, and the promise there that each stroke makes exactly its chord. test/hundred_million.stet checks every chord in a hundred million simulated scans.

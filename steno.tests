@@ -24,6 +24,8 @@ test deliveries {
   2, [1, 1, 2, 2, 0, 0]                => [(5, 3)]
   // A stuck key holds the chord back.
   2, [3, 3, 1, 1, 1, 1]                => []
+  // Once it lets go, the strokes that it held back are one chord, and it's in there too.
+  2, [3, 3, 1, 1, 5, 5, 1, 1, 0, 0]    => [(9, 7)]
 }
 
 test "a stroke can be watched as it builds up" {
