@@ -1,18 +1,26 @@
 # Notes
 
 ## Open questions
-- **Do keys that are down at power-on make a chord?** SPEC.md doesn't say. They do: every key starts up, so they count as presses once they settle. The alternative is to ignore each key until it has been seen up.
-- **Should a stuck key be given up on?** SPEC.md delivers a chord only "once all keys are up", so a stuck key holds the chord back for as long as it's stuck. Firmware can mask that contact out of its scans, but then all the strokes since it stuck come out as one chord, with the stuck key in it, unless the firmware also makes a new `Keyboard`. The alternative is to give up on a key after a set time.
+- **Should the simulator roll out of a stroke that has just one key?** It's asked to overlap each stroke with the next, and first-up is to give the passage back. With one key it can't do both, since whatever lands before that key lifts joins its stroke. So that key lifts first, and there's no overlap there. The alternative is to overlap anyway, and promise nothing for such a passage.
 
 ## Rules that must always hold
-1. Each key behaves as if it had an ordinary counter of its own, scan for scan, whatever the other keys do.
-2. A glitch shorter than the settling time never registers, either as a press or as a release.
+1. Each key behaves as if it had an ordinary counter of its own, scan for scan, whatever the other keys do and however the settings change.
+2. A glitch shorter than the settling time never registers, either as a press or as a release. So under either way of sending, it never ends a stroke or joins a chord.
 3. A key that stays put for the settling time always registers, and no later than that.
-4. Each chord comes out exactly once, on the scan that accepts the stroke's last release.
-5. A chord has every key that was accepted during its stroke, and no others.
-6. A scan never allocates, panics or hangs, and a hundred million of them take seconds at most.
+4. Each chord comes out exactly once, on the scan that ends its stroke. Under all-up, that's the first to leave every key up, leftovers too. Under first-up, it's the first to leave one of the stroke's own keys up.
+5. A chord has its stroke's own keys. Under first-up it also has each holdable leftover that was down just before the ending scan. It has no others.
+6. However the settings are changed, each press is among the own keys of exactly one chord. No chord is made only of leftovers, and none is still waiting once all keys are up.
+7. A key is in a later chord without a new press only if it's holdable, and has stayed down since.
+8. Under either way of sending, a scan never allocates, panics or hangs, and a hundred million of them take seconds at most.
+
+A stroke's own keys are those pressed during it. A leftover is a key that's still down after its chord was sent, until it comes up.
 
 ## Other rules
-- "All keys are up" means their accepted states. A contact that has closed but not yet settled doesn't keep a stroke open, and belongs to the next one.
-- If one key's release and another's press are accepted on the same scan, the stroke goes on.
+- "Press", "up" and "down" mean after debouncing. A contact that has closed but not yet settled doesn't keep a stroke open, and belongs to the next one.
+- If one key's release and another's press are accepted on the same scan, an all-up stroke goes on. If that scan ends a first-up stroke, the press begins the next one.
 - A key that's pressed twice in one stroke is in the chord once.
+- A leftover never begins a stroke, or ends a first-up one. Pressing it again is a new press.
+- After a change to first-up, an open stroke that has already had a release ends on the next scan, even if no key moves. It goes on only if that scan has all of its own keys down again.
+- Keys that are down at power-on count as presses, once they settle.
+- There's no timeout for a stuck key. It holds all-up back for as long as it's stuck, and under first-up it's a leftover after one chord.
+- Testing is enough for the simulator and the speed, and the package has no C interface.
