@@ -1,30 +1,98 @@
-// Gathers debounced keys into chords. A stroke begins when a key goes down, and ends when all keys
-// are up again.
+// Gathers debounced keys into chords.
+//
+// A stroke begins with a press, and its own keys are those pressed during it. A key that's still
+// down after its chord was sent is a leftover, until it comes up.
 
 pub module
 
+// A stroke ends when every key is up, or else as soon as one of its own keys is.
+pub type Sending = all_up | first_up
+
 pub type Gatherer {
-  // The keys of the stroke so far, or 0 between strokes.
+  pub readonly sending: Sending,
+  // Under first-up, these keys join each chord while they're leftovers.
+  pub readonly holdable: u64,
+  // The keys that `add` was last given. Those that aren't in `own` are leftovers.
+  pub readonly down: u64,
+  // The stroke's own keys, or 0 between strokes.
+  pub readonly own: u64,
+  // The chord that would come out if the next scan ended the stroke, or 0 between strokes.
   pub readonly pending: u64,
 }
+  claim @pending == chord_so_far(@sending, @holdable, @own, @down)
+  claim if @down == 0 { @own == 0 }
 
+// Starts with every key up, all-up sending and no holdable keys.
 pub fn Gatherer.new() -> Gatherer {
-  claim result.pending == 0
+  claim result.sending == :all_up and result.holdable == 0
+  claim result.down == 0 and result.own == 0 and result.pending == 0
 
-  Gatherer { pending: 0 }
+  Gatherer { sending: :all_up, holdable: 0, down: 0, own: 0, pending: 0 }
+}
+
+// Either setting can be changed at any time. It applies from the next call of `add`, and `pending`
+// shows it at once.
+pub fn Gatherer.set_sending(edit self, sending: Sending) {
+  claim @sending == sending and @holdable == old @holdable
+  claim @down == old @down and @own == old @own
+
+  @sending = sending
+  @pending = with_held_keys(sending, @own, @down & @holdable)
+}
+
+pub fn Gatherer.set_holdable(edit self, keys: u64) {
+  claim @sending == old @sending and @holdable == keys
+  claim @down == old @down and @own == old @own
+
+  @holdable = keys
+  @pending = with_held_keys(@sending, @own, @down & keys)
 }
 
 // Takes the keys that are down now. If that ends a stroke, it returns the stroke's chord.
 pub inline fn Gatherer.add(edit self, keys_down: u64) -> u64? {
-  claim result == if keys_down == 0 and old @pending != 0 { some(old @pending) } else { none }
-  claim @pending == if keys_down == 0 { 0 } else { old @pending | keys_down }
+  claim @sending == old @sending and @holdable == old @holdable and @down == keys_down
+  claim result == if ends_stroke(@sending, old @own, keys_down) { some(old @pending) } else { none }
 
-  // These two tests compile to a quicker scanning loop than a single condition does.
-  if keys_down != 0 {
-    @pending |= keys_down
-    return none
+  // A press on the scan that ends a stroke begins the next one.
+  claim @own == (if result is none { old @own } else { 0 }) | (keys_down & ~(old @down))
+
+  pressed = keys_down & ~replace(edit @down, keys_down)
+  match @sending {
+    :all_up => {
+      // These two tests compile to a quicker scanning loop than a single condition does.
+      if keys_down != 0 {
+        @own |= pressed
+        @pending = @own
+        return none
+      }
+
+      if @own == 0 { return none }
+      @own = 0
+      replace(edit @pending, 0)
+    }
+    :first_up => {
+      chord = if (@own & ~keys_down) != 0 { some(@pending) } else { none }
+      @own = if chord is none { @own | pressed } else { pressed }
+      @pending = with_held_keys(:first_up, @own, keys_down & @holdable)
+      chord
+    }
   }
+}
 
-  if @pending == 0 { return none }
-  replace(edit @pending, 0)
+inline fn with_held_keys(sending: Sending, own: u64, held: u64) -> u64 {
+  if sending == :first_up and own != 0 { own | held } else { own }
+}
+
+// The claims above are written in terms of these definitions, which are never compiled.
+
+pub spec fn ends_stroke(sending: Sending, own: u64, keys_down: u64) -> Bool {
+  match sending {
+    :all_up => own != 0 and keys_down == 0
+    :first_up => (own & keys_down) != own
+  }
+}
+
+pub spec fn chord_so_far(sending: Sending, holdable: u64, own: u64, keys_down: u64) -> u64 {
+  leftovers = keys_down & ~own
+  if own == 0 or sending == :all_up { own } else { own | (leftovers & holdable) }
 }
