@@ -9,16 +9,23 @@ import ./chords { Gatherer }
 import ./debounce { Debouncer }
 
 pub type BadSettlingTime = debounce.BadSettlingTime
+pub type Sending = chords.Sending
 
 // Each key has a counter of `bits` bits, which allows a settling time of up to 2^bits scans. Fewer
 // bits make a keyboard smaller, and can make a scan quicker.
-pub type Keyboard<bits> { debouncer: Debouncer<bits>, gatherer: Gatherer }
-  // The gatherer has already seen the keys that are down, so a quiet scan can skip it.
-  claim @gatherer.pending == (@gatherer.pending | @debouncer.accepted)
-  claim if @debouncer.accepted == 0 { @gatherer.pending == 0 }
+pub type Keyboard<bits> {
+  debouncer: Debouncer<bits>,
+  gatherer: Gatherer,
+  // Whether the stroke would end even if no key moved, as it can after a change to first-up.
+  is_due: Bool,
+}
+  // The gatherer has already seen the keys that are down, so a quiet scan can skip it unless a
+  // chord is due.
+  claim @gatherer.down == @debouncer.accepted
+  claim @is_due == chords.ends_stroke(@gatherer.sending, @gatherer.own, @debouncer.accepted)
 
-// Starts with every key up. A key changes state once `settle_scans` scans in a row have differed
-// from it, so 1 turns debouncing off.
+// Starts with every key up, all-up sending and no holdable keys. A key changes state once
+// `settle_scans` scans in a row have differed from it, so 1 turns debouncing off.
 pub fn Keyboard.new<bits>(settle_scans: Int) -> Keyboard<bits> fails BadSettlingTime {
   // The longest settling time has to fit in an Int. The second line stops an importer's release.
   require bits < 63
@@ -35,13 +42,37 @@ pub fn Keyboard.new<bits>(settle_scans: Int) -> Keyboard<bits> fails BadSettling
     result.settle_scans() == settle_scans
       and result.keys_down() == 0
       and result.pending_chord() == 0
+      and result.sending() == :all_up
+      and result.holdable() == 0
   }
 
   claim if succeeds {
     every key in 0..64 { result.counter(key).streak == 0 }
   }
 
-  Keyboard { debouncer: Debouncer<bits>.new(settle_scans), gatherer: Gatherer.new() }
+  Keyboard { debouncer: Debouncer<bits>.new(settle_scans), gatherer: Gatherer.new(), is_due: false }
+}
+
+// Either setting can be changed between any two scans. It applies from the next scan, and the
+// pending chord shows it at once.
+pub fn Keyboard.set_sending<bits>(edit self, sending: Sending) {
+  claim never allocates
+  claim never panics
+  claim @sending() == sending and @holdable() == (old self).holdable()
+  claim @has_same_keys_as(old self)
+
+  @gatherer.set_sending(sending)
+  @is_due = sending == :first_up and (@gatherer.own & ~@gatherer.down) != 0
+}
+
+// Under first-up, a holdable key that stays down after its chord is in the following chords too.
+pub fn Keyboard.set_holdable<bits>(edit self, keys: u64) {
+  claim never allocates
+  claim never panics
+  claim @sending() == (old self).sending() and @holdable() == keys
+  claim @has_same_keys_as(old self)
+
+  @gatherer.set_holdable(keys)
 }
 
 // Takes one scan of the contacts. If that ends a stroke, it returns the stroke's chord.
@@ -50,6 +81,7 @@ pub inline fn Keyboard.scan<bits>(edit self, contacts: u64) -> u64? {
   claim never panics
   claim terminates
   claim @settle_scans() == (old self).settle_scans()
+  claim @sending() == (old self).sending() and @holdable() == (old self).holdable()
 
   // Each key does what an ordinary counter of its own would.
   claim every key in 0..64 {
@@ -57,29 +89,51 @@ pub inline fn Keyboard.scan<bits>(edit self, contacts: u64) -> u64? {
   }
 
   claim result
-    == if @keys_down() == 0 and (old self).pending_chord() != 0 {
+    == if chords.ends_stroke(@sending(), (old self).own_keys(), @keys_down()) {
       some((old self).pending_chord())
     } else {
       none
     }
 
-  claim @pending_chord()
-    == if @keys_down() == 0 { 0 } else { (old self).pending_chord() | @keys_down() }
+  // A press on the scan that ends a stroke begins the next one.
+  claim @own_keys()
+    == (if result is none { (old self).own_keys() } else { 0 })
+      | (@keys_down() & ~(old self).keys_down())
 
   // If every contact agrees with its key, no key can change, so there's nothing to gather.
   is_quiet = contacts == @debouncer.accepted
   keys_down = @debouncer.scan(contacts)
-  if is_quiet { none } else { @gatherer.add(keys_down) }
+  if is_quiet and not @is_due { return none }
+  @is_due = false
+  @gatherer.add(keys_down)
 }
 
 // The keys that are down now, after debouncing.
 pub fn Keyboard.keys_down<bits>(self) -> u64 { @debouncer.accepted }
 
-// The keys of the stroke so far, including any that have been released, or 0 between strokes.
-pub fn Keyboard.pending_chord<bits>(self) -> u64 { @gatherer.pending }
+// The chord that would come out if the next scan ended the stroke, or 0 between strokes.
+pub fn Keyboard.pending_chord<bits>(self) -> u64 {
+  claim result == chords.chord_so_far(@sending(), @holdable(), @own_keys(), @keys_down())
 
-// These let a proof speak of the debouncer, and are never compiled.
+  @gatherer.pending
+}
+
+pub fn Keyboard.sending<bits>(self) -> Sending { @gatherer.sending }
+
+pub fn Keyboard.holdable<bits>(self) -> u64 { @gatherer.holdable }
+
+// These let a proof speak of the debouncer and the gatherer, and are never compiled.
 
 pub spec fn Keyboard.settle_scans<bits>(self) -> Int { @debouncer.settle_scans() }
 
 pub spec fn Keyboard.counter<bits>(self, key: Int) -> debounce.Counter { @debouncer.counter(key) }
+
+pub spec fn Keyboard.own_keys<bits>(self) -> u64 { @gatherer.own }
+
+// Whether two keyboards differ in nothing but their sending and their holdable keys.
+pub spec fn Keyboard.has_same_keys_as<bits>(self, other: Keyboard<bits>) -> Bool {
+  @settle_scans() == other.settle_scans()
+    and @keys_down() == other.keys_down()
+    and @own_keys() == other.own_keys()
+    and every key in 0..64 { @counter(key) == other.counter(key) }
+}

@@ -36,6 +36,127 @@ test "a stroke can be watched as it builds up" {
   expect keyboard.keys_down() == 0 and keyboard.pending_chord() == 0
 }
 
+const key_names = "ABCD"
+
+fn keys(names: Str) -> u64 {
+  var word: u64 = 0
+  for key, name in key_names.bytes {
+    if names.has(name) { word |= u64(1) << key }
+  }
+
+  word
+}
+
+fn names_of(word: u64) -> Text {
+  expect word < 16
+  var names = ""
+  for key, name in key_names.bytes {
+    if ((word >> key) & 1) == 1 { names.push(name) }
+  }
+
+  if word == 0 { "-" } else { names }
+}
+
+// What each scan returned, and the pending chord after it.
+data Played { chords: Text, pending: Text }
+
+// Each word has the contacts that are closed on one scan. Here and in the result, "-" means none.
+fn play(edit keyboard: Keyboard<2>, scans: Str) -> Played {
+  var sent = List<Text>(), pending = List<Text>()
+  for contacts in scans.words() {
+    chord = keyboard.scan(keys(contacts))
+    expect chord != 0
+    sent.push(names_of(chord else 0))
+    pending.push(names_of(keyboard.pending_chord()))
+  }
+
+  Played { chords: sent.join(" "), pending: pending.join(" ") }
+}
+
+fn keyboard_with(sending: Sending, holdable: Str, settle_scans: Int = 1) -> Keyboard<2> {
+  var keyboard = Keyboard<2>.new(settle_scans)
+  keyboard.set_sending(sending)
+  keyboard.set_holdable(keys(holdable))
+  keyboard
+}
+
+fn chords_sent(sending: Sending, holdable: Str, settle_scans: Int, scans: Str) -> Text {
+  var keyboard = keyboard_with(sending, holdable, settle_scans)
+  play(edit keyboard, scans).chords
+}
+
+test chords_sent {
+  // A roll.
+  :first_up, "", 1, "A AB B BC CD D -"         => "- - AB - - CD -"
+  :all_up, "", 1, "A AB B BC CD D -"           => "- - - - - - ABCD"
+  // A release and a press together.
+  :first_up, "", 1, "A B -"                    => "- A B"
+  :all_up, "", 1, "A B -"                      => "- - AB"
+  // A held key.
+  :first_up, "A", 1, "AB A AC A AD -"          => "- AB - AC - AD"
+  :first_up, "", 1, "AB A AC A AD -"           => "- AB - C - D"
+  // A held key that's let go early.
+  :first_up, "A", 1, "AB A AC C -"             => "- AB - - C"
+  // D is stuck from power-on.
+  :first_up, "", 1, "D AD D BD D CD D -"       => "- - AD - B - C -"
+  :all_up, "", 1, "D AD D BD D CD D -"         => "- - - - - - - ABCD"
+  // A glitch.
+  :first_up, "", 2, "AB AB A AB AB A A A - -"  => "- - - - - - AB - - -"
+  // A held key's glitch doesn't take it out of the chord, and another's doesn't put that one in.
+  :first_up, "AD", 2, "AB AB A A AC AC CD A A" => "- - - AB - - - - AC"
+}
+
+fn first_up_pending(holdable: Str, scans: Str) -> Text {
+  var keyboard = keyboard_with(:first_up, holdable)
+  play(edit keyboard, scans).pending
+}
+
+test first_up_pending {
+  "", "A AB B BC CD D -" => "A AB - C CD - -"
+  "A", "AB A AC A AD -"  => "AB - AC - AD -"
+  "A", "AB A AC C -"     => "AB - AC C -"
+}
+
+test "a new keyboard is all-up with no holdable keys, until others are chosen" {
+  var keyboard = Keyboard<2>.new(1)
+  expect keyboard.sending() == :all_up and keyboard.holdable() == 0
+  keyboard.set_sending(:first_up)
+  keyboard.set_holdable(5)
+  expect keyboard.sending() == :first_up and keyboard.holdable() == 5
+}
+
+test "after a change to all-up, a leftover holds a stroke open but joins no chord" {
+  (scans, sent) = each(("AC A -", "- - C"), ("A -", "- -"))
+  var keyboard = keyboard_with(:first_up, "A")
+  expect play(edit keyboard, "AB A").chords == "- AB"
+  keyboard.set_sending(:all_up)
+  expect play(edit keyboard, scans).chords == sent
+}
+
+test "after a change to first-up, a stroke with a key up ends though no contact moves" {
+  var keyboard = Keyboard<2>.new(1)
+  expect play(edit keyboard, "AB A").chords == "- -"
+  keyboard.set_sending(:first_up)
+  expect play(edit keyboard, "A -").chords == "AB -"
+}
+
+test "a change that's undone before the next scan ends no stroke" {
+  var keyboard = Keyboard<2>.new(1)
+  expect play(edit keyboard, "AB A").chords == "- -"
+  keyboard.set_sending(:first_up)
+  keyboard.set_sending(:all_up)
+  expect play(edit keyboard, "A -").chords == "- AB"
+}
+
+test "a change disturbs no key that's settling" {
+  var keyboard = Keyboard<2>.new(3)
+  expect play(edit keyboard, "AB AB").pending == "- -"
+  keyboard.set_sending(:first_up)
+  expect play(edit keyboard, "AB A A").pending == "AB AB AB"
+  keyboard.set_holdable(keys("A"))
+  expect play(edit keyboard, "A").chords == "AB"
+}
+
 test "a bad settling time is refused" {
   expect Keyboard<2>.new(0) fails BadSettlingTime { scans: 0, max_scans: 4 }
   expect Keyboard<2>.new(5) fails BadSettlingTime { scans: 5, max_scans: 4 }
