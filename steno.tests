@@ -1,3 +1,4 @@
+import random
 import ./plain
 import ./stenotype { Stenotype, Timing }
 
@@ -214,4 +215,84 @@ fn typing(seed: u64, scans_per_ms: Size) -> List<u64> {
 test "simulated typing matches the plain version, scan for scan" (seed: u64) {
   expect_same_as_plain<3>(1 + Int(seed % 8), typing(seed, scans_per_ms: 1))
   expect_same_as_plain<6>(1 + Int(seed % 40), typing(seed, scans_per_ms: 8))
+}
+
+// A keyboard and the plain version, which are expected to agree after each call.
+type Pair { keyboard: Keyboard<2>, counters: plain.Counters, strokes: plain.Strokes }
+
+fn Pair.new(settle_scans: Int) -> Pair {
+  Pair {
+    keyboard: Keyboard<2>.new(settle_scans),
+    counters: plain.Counters.new(settle_scans),
+    strokes: plain.Strokes {},
+  }
+}
+
+type Step = scan(u64) | set_sending(Sending) | set_holdable(u64)
+
+fn Pair.follow(edit self, step: Step) {
+  match step {
+    :scan(contacts) => {
+      keys_down = @counters.scan(contacts)
+      expect @keyboard.scan(contacts) == @strokes.scan(keys_down)
+      expect @keyboard.keys_down() == keys_down
+    }
+    :set_sending(sending) => {
+      @keyboard.set_sending(sending)
+      @strokes.is_first_up = sending == :first_up
+    }
+    :set_holdable(holdable) => {
+      @keyboard.set_holdable(holdable)
+      @strokes.holdable = holdable
+    }
+  }
+
+  expect @keyboard.pending_chord() == @strokes.pending()
+}
+
+fn follow_every_history(pair: Pair, steps: [Step], length: Int) {
+  if length == 0 { return }
+  for step in steps {
+    var next = copy pair
+    next.follow(step)
+    follow_every_history(next, steps, length - 1)
+  }
+}
+
+test "every history of two contacts and the settings, over five steps, matches the plain version" {
+  // The two contacts are the word's first and last.
+  last: u64 = 1 << 63
+  var pair = Pair.new(1)
+  pair.follow(:set_holdable(each(0, last)))
+  steps: List<Step> = [
+    :scan(0),
+    :scan(1),
+    :scan(last),
+    :scan(last + 1),
+    :set_sending(:all_up),
+    :set_sending(:first_up),
+    :set_holdable(1),
+  ]
+
+  follow_every_history(pair, steps, 5)
+}
+
+// Only a few contacts move, or strokes would hardly ever share keys or end with all of them up.
+test "busy contacts match the plain version while the settings change" (seed: u64) {
+  var rng = random.new(seed), pair = Pair.new(1 + Int(seed % 4)), contacts: u64 = 0
+  moving = List.filled_by(4, _ => u64(1) << rng.below(64))
+  for _ in 0..400 {
+    if rng.chance(0.1) { pair.follow(:set_sending(Sending.all[rng.below(2)])) }
+    if rng.chance(0.1) { pair.follow(:set_holdable(rng.next())) }
+    for key in moving {
+      if rng.chance(0.2) { contacts ^= key }
+    }
+
+    pair.follow(:scan(contacts))
+  }
+}
+
+test "so does any list of steps" (steps: List<Step>) {
+  var pair = Pair.new(each(1, 2))
+  for step in steps { pair.follow(step) }
 }
