@@ -21,6 +21,22 @@ test "a seed always gives the same scans, and another gives others" {
   expect record(1, Timing {}, [0xff]) != record(2, Timing {}, [0xff])
 }
 
+fn struck_checksum(seed: u64) -> u64 {
+  var checksum: u64 = 0
+  for contacts in record(seed, Timing {}, [1, 0xff, 0, 0xf0f0, u64.max_value()]) {
+    checksum = (checksum *% 31 +% contacts).rotate_right(7)
+  }
+
+  checksum
+}
+
+// Users' tests depend on a seed's strokes, so these must never change.
+test struck_checksum {
+  1 => 10885491766865108285
+  2 => 4993876261433302486
+  3 => 1505983992812620531
+}
+
 test "chatter alone, or glitches alone, spoil the chords if the settling time is too short" {
   struck = List.filled(50, u64(1))
   scans = record(1, each(Timing { glitch_scans: 0 }, Timing { bounce_scans: 0 }), struck)
