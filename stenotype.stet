@@ -20,7 +20,7 @@ pub data Timing {
   bounce_scans: Size = 4,
   // How long the whole chord stays down, not counting a glitch.
   hold_scans: SteadyScans = 60,
-  // How long all keys stay up afterward, not counting a glitch.
+  // How long the keys that lifted stay up afterward, not counting a glitch.
   rest_scans: SteadyScans = 80,
   // In half of all holds and rests, some contact reads wrongly for up to this long.
   glitch_scans: Size = 3,
@@ -39,6 +39,60 @@ pub fn Stenotype.strike<E>(edit self, chord: u64, on_scan: fn(u64) fails E) fail
   @keep_still(chord, @timing.hold_scans, on_scan)
   @move_keys(chord, 0, on_scan)
   @keep_still(0, @timing.rest_scans, on_scan)
+}
+
+// Writes a passage in which each stroke overlaps the next, and passes each scan to `on_scan`.
+//
+// After its hold, a stroke lifts only some of its keys. A rest later, the next stroke's keys land,
+// and the others lift `overlap_scans` after that. If the next stroke has any of those, they land
+// again after one more rest. A stroke of just one key doesn't overlap the next, which would join
+// it.
+//
+// First-up sending gives back exactly the passage under the same timings as `Timing` gives for
+// strokes, whatever the overlap and the holdable keys. A chord of 0 is a pause, and gives nothing.
+pub fn Stenotype.roll<E>(
+  edit self,
+  passage: [u64],
+  overlap_scans: SteadyScans,
+  on_scan: fn(u64) fails E,
+) fails E {
+  var lingering: u64 = 0
+  for at, chord in passage {
+    @move_keys(lingering, lingering | chord, on_scan)
+    if lingering != 0 {
+      landed = chord & ~lingering
+      @keep_still(lingering | landed, overlap_scans, on_scan)
+      @move_keys(lingering | landed, landed, on_scan)
+      if landed != chord {
+        @keep_still(landed, @timing.rest_scans, on_scan)
+        @move_keys(landed, chord, on_scan)
+      }
+    }
+
+    @keep_still(chord, @timing.hold_scans, on_scan)
+    lingering = @choose_lingering(chord, passage.get(at + 1) else 0)
+    @move_keys(chord, lingering, on_scan)
+    @keep_still(lingering, @timing.rest_scans, on_scan)
+  }
+}
+
+// Chooses the keys of a chord that stay down until the next one has begun.
+fn Stenotype.choose_lingering(edit self, chord: u64, next: u64) -> u64 {
+  if chord.count_ones() < 2 or next == 0 { return 0 }
+
+  // One key has to be free to begin the next stroke, and one has to end this one.
+  first_to_land = @choose_key(next)
+  last_to_lift = @choose_key(chord & ~first_to_land)
+  first_to_lift = @choose_key(chord & ~last_to_lift)
+  last_to_lift | (chord & ~first_to_land & ~first_to_lift & @rng.next())
+}
+
+fn Stenotype.choose_key(edit self, keys: u64) -> u64 {
+  require keys != 0
+
+  var left = keys
+  for _ in 0..@rng.below(keys.count_ones()) { left = masks.clear_first_set_bit(left) }
+  left ^ masks.clear_first_set_bit(left)
 }
 
 fn Stenotype.move_keys<E>(edit self, from: u64, to: u64, on_scan: fn(u64) fails E) fails E {

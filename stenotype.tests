@@ -1,4 +1,5 @@
-import ./steno { Keyboard }
+import random
+import ./steno { Keyboard, Sending }
 
 fn record(seed: u64, timing: Timing, chords: [u64]) -> List<u64> {
   var machine = Stenotype.new(seed, timing), scans = List<u64>()
@@ -181,4 +182,124 @@ test "a stroke stops at its closure's first failure" {
   }) fails Unplugged {}
 
   expect scans == 3
+}
+
+fn record_roll(seed: u64, timing: Timing, overlap_scans: SteadyScans, passage: [u64]) -> List<u64> {
+  var machine = Stenotype.new(seed, timing), scans = List<u64>()
+  machine.roll(passage, overlap_scans, contacts => scans.push(contacts))
+  scans
+}
+
+fn chords_sent(sending: Sending, holdable: u64, settle_scans: Int, scans: [u64]) -> List<u64> {
+  var keyboard = Keyboard<4>.new(settle_scans)
+  keyboard.set_sending(sending)
+  keyboard.set_holdable(holdable)
+  scans.filter_map(contacts => keyboard.scan(contacts))
+}
+
+// The different ways that perfect contacts roll a passage, with a digit for each scan.
+fn perfect_rolls(passage: [u64]) -> List<Text> {
+  timing = Timing { roll_scans: 0, bounce_scans: 0, hold_scans: 4, rest_scans: 3, glitch_scans: 0 }
+  rolls = List.filled_by(
+    100,
+    seed => record_roll(u64(seed), timing, 2, passage).map(contacts => "{contacts}").join(""),
+  )
+  Set.of(rolls).keys().sorted()
+}
+
+test perfect_rolls {
+  []     => [""]
+  // Either key can be the one that's still down when the next stroke lands.
+  [3, 4] => ["3333111554444000", "3333222664444000"]
+  // So can several, but the next stroke always has a key to begin with.
+  [7, 1] => ["7777222331111000", "7777444551111000", "7777666771111000"]
+  // A key that two strokes share comes up in between, even if they share them all.
+  [3, 1] => ["3333222331111000"]
+  [3, 3] => ["3333111332223333000", "3333222331113333000"]
+  // Nothing overlaps a stroke of one key, or a pause.
+  [1, 6] => ["11110006666000"]
+  [3, 0] => ["33330000000000"]
+}
+
+test "a roll chatters as keys land and lift, and glitches in every steady part" {
+  // Both keys are in every stroke, so each lands and lifts once a stroke if its contact is perfect.
+  passage = List.filled(200, u64(3))
+  chattering = record_roll(1, Timing { glitch_scans: 0 }, 10, passage)
+  for key in 0..2 { expect drawing(chattering, key, true).count("_#") > 250 }
+
+  var seen_with_glitch = Set<u64>()
+  for contacts in record_roll(1, Timing { bounce_scans: 0 }, 10, passage) {
+    if contacts > 3 { seen_with_glitch.add(contacts & 3) }
+  }
+
+  expect seen_with_glitch.has_all(Set.of([1, 2, 3]))
+}
+
+// Chords of the four lowest keys often repeat, contain each other, or have one key or none.
+fn passage_of(words: [u64], has_few_keys: Bool) -> List<u64> {
+  words.map(word => if has_few_keys { word % 16 } else { word })
+}
+
+test "first-up gives back a rolled passage, under each timing that's promised to work" (
+  seed: u64,
+  settle_scans: SettleScans,
+  roll_scans: RollScans,
+  slack: (u8, u8, u8, u8)?,
+  overlap: u8,
+  holdable: u64,
+  words: List<u64>,
+) {
+  // With no slack, it's the worst timing.
+  (bounce, hold, rest, glitch) = slack else (0, 0, 0, 0)
+  timing = Timing {
+    roll_scans,
+    bounce_scans: settle_scans - 1 - Int(bounce) % settle_scans,
+    hold_scans: 2 * settle_scans + Int(hold),
+    rest_scans: 2 * settle_scans + Int(rest),
+    glitch_scans: settle_scans - 1 - Int(glitch) % settle_scans,
+  }
+
+  passage = passage_of(words, each(true, false))
+  scans = record_roll(seed, timing, 2 + Int(overlap), passage)
+  expect chords_sent(:first_up, holdable, settle_scans, scans)
+    == passage.filter(chord => chord != 0)
+}
+
+// A glitch seldom hits a given key at the worst time, so this has every key in use, and many
+// strokes.
+test "first-up gives back a long passage under the worst timing, with the shortest overlap" {
+  settle_scans = each(1, 2, 3, 5)
+  timing = Timing {
+    roll_scans: each(0, 3),
+    bounce_scans: settle_scans - 1,
+    hold_scans: 2 * settle_scans,
+    rest_scans: 2 * settle_scans,
+    glitch_scans: settle_scans - 1,
+  }
+
+  var rng = random.new(1)
+  passage = List.filled_by(500, _ => rng.next())
+  scans = record_roll(1, timing, 2, passage)
+  expect chords_sent(:first_up, u64.max_value(), settle_scans, scans) == passage
+}
+
+test "every stroke of two keys or more overlaps the next, so all-up makes one chord of them" (
+  seed: u64,
+  words: List<u64>,
+) {
+  passage = passage_of(words, each(true, false)).filter(chord => chord.count_ones() >= 2)
+  var every_key: u64 = 0
+  for chord in passage { every_key |= chord }
+  expect chords_sent(:all_up, 0, 5, record_roll(seed, Timing {}, 10, passage))
+    == [every_key].filter(chord => chord != 0)
+}
+
+test "a roll stops at its closure's first failure" {
+  var machine = Stenotype.new(1), scans = 0
+  expect machine.roll([3, 12], 10, _ => {
+    scans += 1
+    if scans == 200 { fail Unplugged {} }
+  }) fails Unplugged {}
+
+  expect scans == 200
 }
