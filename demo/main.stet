@@ -1,5 +1,6 @@
-// Writes a sentence on a simulated stenotype, and shows what debouncing does to its scans.
-import steno { Keyboard }
+// Writes a sentence on a simulated stenotype, and shows what debouncing does to its scans. Then it
+// rolls the sentence, and shows what each way of sending makes of that.
+import steno { Keyboard, Sending }
 import steno/stenotype { Stenotype, Timing }
 
 const settle_scans = 8
@@ -81,13 +82,40 @@ fn show_tape(sentence: [Word]) {
   Console.print("\nWithout debouncing, those {sentence.size} strokes make {noisy_chords} chords.")
 }
 
+fn show_roll(sentence: [Word]) {
+  var machine = Stenotype.new(seed: 1, timing), scans = List<u64>()
+  machine.roll(
+    sentence.map(word => word.chord),
+    overlap_scans: 16,
+    contacts => scans.push(contacts),
+  )
+
+  Console.print("\nThe same sentence, rolled so that its strokes overlap:")
+  show_chords("all-up", :all_up, scans, sentence)
+  show_chords("first-up", :first_up, scans, sentence)
+}
+
+fn show_chords(title: Str, sending: Sending, scans: [u64], dictionary: [Word]) {
+  var keyboard = Keyboard<3>.new(settle_scans)
+  keyboard.set_sending(sending)
+
+  Console.print("")
+  for contacts in scans {
+    chord = keyboard.scan(contacts) else continue
+    english = dictionary.first_where(word => word.chord == chord)?.english else "?"
+    Console.print("{title.pad_end(8)}  |{tape_line(chord)}|  {english}")
+  }
+}
+
 fn main() {
   the = Word { english: "the", chord: keys("T", right_hand) }
   cat = Word { english: "cat", chord: keys("KA") | keys("T", right_hand) }
   sat = Word { english: "sat", chord: keys("SA") | keys("T", right_hand) }
   on = Word { english: "on", chord: keys("O") | keys("PB", right_hand) }
   mat = Word { english: "mat", chord: keys("PHA") | keys("T", right_hand) }
+  sentence = [the, cat, sat, on, the, mat]
 
   show_one_stroke(cat)
-  show_tape([the, cat, sat, on, the, mat])
+  show_tape(sentence)
+  show_roll(sentence)
 }
