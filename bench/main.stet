@@ -1,6 +1,7 @@
-// Times a hundred million scans, for several widths of counter and kinds of input.
+// Times a hundred million scans, for each way of sending and several widths of counter and kinds of
+// input.
 import random
-import steno { Keyboard }
+import steno { Keyboard, Sending }
 import steno/stenotype { Stenotype }
 
 // A recording is replayed, so that making the scans isn't part of the time.
@@ -34,12 +35,14 @@ fn count_chords<bits>(edit keyboard: Keyboard<bits>, scans: [u64]) -> Int {
   chords
 }
 
-fn time<bits>(workload: Workload, settle_scans: Int) {
+fn time<bits>(workload: Workload, settle_scans: Int, sending: Sending) {
   var keyboard = Keyboard<bits>.new(settle_scans), chords = 0
+  keyboard.set_sending(sending)
   start = Clock.monotonic()
   for _ in 0..replays { chords += count_chords(edit keyboard, workload.scans) }
   seconds = (Clock.monotonic() - start).float_seconds()
-  Console.print("{workload.name.pad_end(20)} {bits} bits  {seconds.to_fixed(2)} s  {chords} chords")
+  setup = "{workload.name.pad_end(20)} {sending.name.pad_end(8)}  {bits} bits"
+  Console.print("{setup}  {seconds.to_fixed(2)} s  {chords} chords")
 }
 
 fn main() -> u8 {
@@ -56,8 +59,10 @@ fn main() -> u8 {
   // With every contact noisy, no scan takes the shortcut for a quiet keyboard. With just one, the
   // processor can't predict which scans will.
   for workload in [typing(), noise("all contacts noisy", u64.max_value()), noise("one noisy", 1)] {
-    time<3>(workload, settle_scans)
-    time<8>(workload, 8 * settle_scans)  // A short time would use only three of the bits.
+    for sending in Sending.all {
+      time<3>(workload, settle_scans, sending)
+      time<8>(workload, 8 * settle_scans, sending)  // A short time would use only three bits.
+    }
   }
 
   0

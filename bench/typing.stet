@@ -3,7 +3,7 @@
 // The chords go to standard output and the time to standard error, so that `stet profile` can check
 // that two builds agree.
 import random
-import steno { Keyboard }
+import steno { Keyboard, Sending }
 import steno/stenotype { Stenotype, Timing }
 
 const recording_size = 1_000_000
@@ -42,8 +42,9 @@ fn record(timing: Timing) -> List<u64> {
   scans
 }
 
-fn replay<bits>(recording: [u64], settle_scans: Int) {
+fn replay<bits>(recording: [u64], settle_scans: Int, sending: Sending) {
   var keyboard = Keyboard<bits>.new(settle_scans), chords = 0, checksum: u64 = 0
+  keyboard.set_sending(sending)
   start = Clock.monotonic()
   for _ in 0..replays {
     for contacts in recording {
@@ -59,21 +60,26 @@ fn replay<bits>(recording: [u64], settle_scans: Int) {
 }
 
 fn usage() -> u8 {
-  Log.line("usage: typing SCANS_PER_MS SETTLE_SCANS BITS, where BITS is 3, 6 or 8")
+  Log.line(
+    "usage: typing SCANS_PER_MS SETTLE_SCANS BITS [all_up|first_up], where BITS is 3, 6 or 8"
+  )
   2
 }
 
 fn main() -> u8 {
-  // The settling time is read at run time, so that the compiler can't fold it into the loop.
+  // The settings are read at run time, so that the compiler can't fold them into the loop.
+  arguments = Env.args()
+  if arguments.size > 4 { return usage() }
   [some(rate), some(settle_scans), some(bits)] =
-    Env.args().map(argument => argument.to_int()) else return usage()
+    arguments.first_items(3).map(argument => argument.to_int()) else return usage()
   scans_per_ms = ScansPerMs.of(rate) else return usage()
+  sending = Sending.from_name(arguments.get(3) else "all_up") else return usage()
 
   recording = record(timing_at(scans_per_ms))
   match bits {
-    3 => replay<3>(recording, settle_scans)
-    6 => replay<6>(recording, settle_scans)
-    8 => replay<8>(recording, settle_scans)
+    3 => replay<3>(recording, settle_scans, sending)
+    6 => replay<6>(recording, settle_scans, sending)
+    8 => replay<8>(recording, settle_scans, sending)
     else => return usage()
   }
 
