@@ -5,6 +5,8 @@
 
 pub module
 
+import hint
+
 // A stroke ends when every key is up, or else as soon as one of its own keys is.
 pub type Sending = all_up | first_up
 
@@ -71,6 +73,8 @@ pub inline fn Gatherer.add(edit self, keys_down: u64) -> u64? {
       replace(edit @pending, 0)
     }
     :first_up => {
+      // This keeps first-up's code out of all-up's way, and costs first-up little.
+      hint.cold_path()
       chord = if (@own & ~keys_down) != 0 { some(@pending) } else { none }
       @own = if chord is none { @own | pressed } else { pressed }
       @pending = with_held_keys(:first_up, @own, keys_down & @holdable)
