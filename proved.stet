@@ -76,6 +76,12 @@ spec fn is_right_chord(history: [u64], chord: u64?) -> Bool {
   chord == if has_just_ended { some(stroke_so_far(history[..history.size - 1])) } else { none }
 }
 
+// A keyboard whose sending has never been changed has no leftovers.
+spec fn has_stayed_all_up<bits>(keyboard: Keyboard<bits>) -> Bool {
+  keyboard.sending() == :all_up
+    and keyboard.own_keys() == (keyboard.own_keys() | keyboard.keys_down())
+}
+
 fn follow_strokes<bits>(settle_scans: Int, scans: [u64]) -> Outcome {
   claim never panics
   claim succeeds == (1 <= settle_scans <= 1 << bits)
@@ -83,7 +89,8 @@ fn follow_strokes<bits>(settle_scans: Int, scans: [u64]) -> Outcome {
 
   var keyboard = Keyboard<bits>.new(settle_scans), history: List<u64> = [0], chord: u64? = none
   for contacts in scans {
-    invariant history.size >= 1 and keyboard.pending_chord() == stroke_so_far(history)
+    invariant has_stayed_all_up(keyboard)
+    invariant history.size >= 1 and keyboard.own_keys() == stroke_so_far(history)
 
     chord = keyboard.scan(contacts)
     history.push(keyboard.keys_down())
@@ -138,6 +145,7 @@ fn follow_writer<bits>(settle_scans: Int, scans: [u64], key: Int) -> Stroke {
       keyboard.counter(each_key) == counter_after(settle_scans, scans[..at], each_key)
     }
 
+    invariant has_stayed_all_up(keyboard)
     invariant 0 <= start <= at
     invariant if chord is some(keys) { keys != 0 and keyboard.pending_chord() == 0 }
     invariant has_bit(chord else keyboard.pending_chord(), key)
