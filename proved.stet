@@ -2,8 +2,9 @@
 // scan.
 //
 // This file is only here for its proofs, and the package's users can't import it.
+import ./chords
 import ./debounce { Counter }
-import ./steno { Keyboard }
+import ./steno { Keyboard, Sending }
 
 part proofs/proved
 
@@ -160,14 +161,161 @@ fn follow_writer<bits>(settle_scans: Int, scans: [u64], key: Int) -> Stroke {
   Stroke { start, chord, pending: keyboard.pending_chord() }
 }
 
+// The rest is about firmware that changes its settings whenever it likes.
+pub type Step = scan(u64) | set_sending(Sending) | set_holdable(u64)
+
+data Settings { sending: Sending, holdable: u64 }
+
+// What firmware had chosen before one scan, and what it saw after it.
+data Seen { settings: Settings, keys_down: u64, chord: u64? }
+
+spec fn down_after(history: [Seen]) -> u64 {
+  seen = history.last() else return 0
+  seen.keys_down
+}
+
+// The keys that have been pressed since the last chord, or on its scan.
+spec fn unsent(history: [Seen]) -> u64 {
+  seen = history.last() else return 0
+  before = history[..history.size - 1]
+  (if seen.chord is none { unsent(before) } else { 0 }) | (seen.keys_down & ~down_after(before))
+}
+
+// The keys that were in a chord, and have been down from before that chord's scan until now.
+spec fn leftovers(history: [Seen]) -> u64 {
+  seen = history.last() else return 0
+  before = history[..history.size - 1]
+  (leftovers(before) | ((seen.chord else 0) & down_after(before))) & seen.keys_down
+}
+
+// What would come out if the next scan ended the stroke.
+spec fn next_chord(history: [Seen], settings: Settings) -> u64 {
+  if unsent(history) == 0 or settings.sending == :all_up { return unsent(history) }
+  unsent(history) | (leftovers(history) & settings.holdable)
+}
+
+// A chord comes out just when a stroke ends, and has just the keys that it should.
+spec fn follows_the_rules(before: [Seen], seen: Seen) -> Bool {
+  has_ended = (unsent(before) & ~seen.keys_down) != 0
+    and (seen.settings.sending == :first_up or seen.keys_down == 0)
+  seen.chord == if has_ended { some(next_chord(before, seen.settings)) } else { none }
+}
+
+// A chord has every press that's waiting, and at least one. So each press is sent as a press just
+// once. Any other key in the chord is holdable, and has stayed down since an earlier one.
+spec fn does_no_harm(before: [Seen], seen: Seen) -> Bool {
+  chord = seen.chord else return true
+  unsent(before) != 0
+    and (unsent(before) & ~chord) == 0
+    and (chord & ~unsent(before) & ~(seen.settings.holdable & leftovers(before))) == 0
+}
+
+data Session { history: List<Seen>, settings: Settings, pending: u64 }
+
+fn follow_chords<bits>(settle_scans: Int, steps: [Step]) -> Session {
+  claim never panics
+  claim succeeds == (1 <= settle_scans <= 1 << bits)
+  claim if succeeds {
+    result.pending == next_chord(result.history, result.settings)
+  }
+
+  claim if succeeds and result.history.last() is some(seen) {
+    follows_the_rules(result.history[..result.history.size - 1], seen)
+  }
+
+  claim if succeeds and result.history.last() is some(seen) {
+    does_no_harm(result.history[..result.history.size - 1], seen)
+  }
+
+  // No press is still waiting once all keys are up.
+  claim if succeeds and down_after(result.history) == 0 { unsent(result.history) == 0 }
+
+  var keyboard = Keyboard<bits>.new(settle_scans), history = List<Seen>()
+  var settings = Settings { sending: :all_up, holdable: 0 }
+  for step in steps {
+    invariant keyboard.sending() == settings.sending and keyboard.holdable() == settings.holdable
+    invariant keyboard.keys_down() == down_after(history) and keyboard.own_keys() == unsent(history)
+    invariant is_sound(history)
+
+    match step {
+      :scan(contacts) => {
+        chord = keyboard.scan(contacts)
+        seen = Seen { settings, keys_down: keyboard.keys_down(), chord }
+        proof scan_keeps_history_sound(history, seen)
+        history.push(seen)
+      }
+      :set_sending(sending) => {
+        keyboard.set_sending(sending)
+        settings.sending = sending
+      }
+      :set_holdable(keys) => {
+        keyboard.set_holdable(keys)
+        settings.holdable = keys
+      }
+    }
+  }
+
+  Session { history, settings, pending: keyboard.pending_chord() }
+}
+
+// Returns the contacts of each scan, and the keys that were down before the last one and after it.
+// Only the claims use `key`.
+fn follow_key_through_changes<bits>(
+  settle_scans: Int,
+  steps: [Step],
+  key: Int,
+) -> (List<u64>, u64, u64) {
+  require 0 <= key < 64
+
+  claim never panics
+  claim succeeds == (1 <= settle_scans <= 1 << bits)
+
+  // No change of setting disturbs the key's counter, lets a glitch through or delays the key.
+  claim if succeeds {
+    has_bit(result.2, key) == counter_after(settle_scans, result.0, key).is_down
+  }
+
+  claim if succeeds and has_bit(result.1, key) != has_bit(result.2, key) {
+    stayed(result.0, settle_scans, key, has_bit(result.2, key))
+  }
+
+  claim if succeeds {
+    not stayed(result.0, settle_scans, key, not has_bit(result.2, key))
+  }
+
+  var keyboard = Keyboard<bits>.new(settle_scans), scans = List<u64>(), before: u64 = 0
+  for step in steps {
+    invariant keyboard.counter(key) == counter_after(settle_scans, scans, key)
+    invariant has_bit(before, key)
+      == counter_after(settle_scans, scans[..max(scans.size - 1, 0)], key).is_down
+
+    match step {
+      :scan(contacts) => {
+        before = keyboard.keys_down()
+        _ = keyboard.scan(contacts)
+        scans.push(contacts)
+      }
+      :set_sending(sending) => keyboard.set_sending(sending)
+      :set_holdable(keys) => keyboard.set_holdable(keys)
+    }
+  }
+
+  proof counter_follows_steady_contact(settle_scans, scans, key)
+  (scans, before, keyboard.keys_down())
+}
+
 // A generic function is proved for the sizes that it's called with, and this calls each with every
 // width up to `bits`.
-fn follow_at_widths_up_to<bits>(scans: [u64]) {
+fn follow_at_widths_up_to<bits>(scans: [u64], steps: [Step]) {
   _ = follow_key<bits>(1, scans, 0)
   _ = follow_strokes<bits>(1, scans)
   _ = follow_writer<bits>(1, scans, 0)
-  if bits > 0 { follow_at_widths_up_to<bits - 1>(scans) }
+  _ = follow_chords<bits>(1, steps)
+  _ = follow_key_through_changes<bits>(1, steps, 0)
+  if bits > 0 { follow_at_widths_up_to<bits - 1>(scans, steps) }
 }
 
 // This has to be the widest that `Keyboard.new` allows.
-pub fn follow_at_every_width(scans: [u64]) { follow_at_widths_up_to<62>(scans) }
+pub fn follow_at_every_width(scans: [u64], steps: [Step]) {
+  follow_at_widths_up_to<62>(scans, steps)
+}

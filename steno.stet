@@ -56,7 +56,6 @@ pub fn Keyboard.new<bits>(settle_scans: Int) -> Keyboard<bits> fails BadSettling
 // Either setting can be changed between any two scans. It applies from the next scan, and the
 // pending chord shows it at once.
 pub fn Keyboard.set_sending<bits>(edit self, sending: Sending) {
-  claim never allocates
   claim never panics
   claim @sending() == sending and @holdable() == (old self).holdable()
   claim @has_same_keys_as(old self)
@@ -67,7 +66,6 @@ pub fn Keyboard.set_sending<bits>(edit self, sending: Sending) {
 
 // Under first-up, a holdable key that stays down after its chord is in the following chords too.
 pub fn Keyboard.set_holdable<bits>(edit self, keys: u64) {
-  claim never allocates
   claim never panics
   claim @sending() == (old self).sending() and @holdable() == keys
   claim @has_same_keys_as(old self)

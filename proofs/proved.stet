@@ -1,5 +1,5 @@
-// Why an ordinary counter keeps the rules in proved.stet. Nothing here mentions `bits`, so it's
-// proved once and not for each width.
+// Why ordinary counters and the gatherer keep the rules in proved.stet. Nothing here mentions
+// `bits`, so it's proved once and not for each width.
 part of proved
 
 // A streak is exactly the scans at the end that differ from the key's state.
@@ -47,4 +47,54 @@ proof fn rest_releases_every_key(settle_scans: Int, scans: [u64], keys_down: u64
       counter_follows_steady_contact(settle_scans, scans, key)
     }
   }
+}
+
+spec fn is_sound(history: [Seen]) -> Bool {
+  seen = history.last() else return true
+  before = history[..history.size - 1]
+  leftovers(history) == (seen.keys_down & ~unsent(history))
+    and (seen.keys_down != 0 or unsent(history) == 0)
+    and follows_the_rules(before, seen)
+    and does_no_harm(before, seen)
+}
+
+// A scan that does what `Keyboard.scan` claims keeps the rules.
+proof fn scan_keeps_history_sound(before: [Seen], seen: Seen) {
+  spec sending = seen.settings.sending
+  spec holdable = seen.settings.holdable
+
+  require is_sound(before)
+  require seen.chord
+    == if chords.ends_stroke(sending, unsent(before), seen.keys_down) {
+      some(chords.chord_so_far(sending, holdable, unsent(before), down_after(before)))
+    } else {
+      none
+    }
+
+  claim is_sound(before + [seen])
+
+  spec history = before + [seen]
+  spec own = unsent(before)
+  spec was_down = down_after(before)
+  prove leftovers(before) == (was_down & ~own)
+  prove history[..history.size - 1] == before
+  prove unsent(history) == (if seen.chord is none { own } else { 0 }) | (seen.keys_down & ~was_down)
+  prove leftovers(history)
+    == (leftovers(before) | ((seen.chord else 0) & was_down)) & seen.keys_down
+  words_keep_the_rules(own, was_down, seen.keys_down, holdable)
+  prove follows_the_rules(before, seen)
+  prove does_no_harm(before, seen)
+  prove leftovers(history) == (seen.keys_down & ~unsent(history))
+}
+
+proof fn words_keep_the_rules(own: u64, was_down: u64, down: u64, holdable: u64) {
+  spec left = was_down & ~own
+  spec pressed = down & ~was_down
+  spec chord = own | (left & holdable)
+
+  claim ((own & down) != own) == ((own & ~down) != 0) by bits
+  claim (own & ~chord) == 0 and (chord & ~own & ~(holdable & left)) == 0 by bits
+  claim (left & down) == (down & ~(own | pressed)) by bits
+  claim ((left | (own & was_down)) & down) == (down & ~pressed) by bits
+  claim ((left | (chord & was_down)) & down) == (down & ~pressed) by bits
 }
