@@ -235,6 +235,8 @@ fn follow_chords<bits>(settle_scans: Int, steps: [Step]) -> Session {
   for step in steps {
     invariant keyboard.sending() == settings.sending and keyboard.holdable() == settings.holdable
     invariant keyboard.keys_down() == down_after(history) and keyboard.own_keys() == unsent(history)
+
+    // The last scan kept the rules, and each key that's down is either unsent or a leftover.
     invariant is_sound(history)
 
     match step {

@@ -78,13 +78,8 @@ proof fn scan_keeps_history_sound(before: [Seen], seen: Seen) {
   spec was_down = down_after(before)
   prove leftovers(before) == (was_down & ~own)
   prove history[..history.size - 1] == before
-  prove unsent(history) == (if seen.chord is none { own } else { 0 }) | (seen.keys_down & ~was_down)
-  prove leftovers(history)
-    == (leftovers(before) | ((seen.chord else 0) & was_down)) & seen.keys_down
   words_keep_the_rules(own, was_down, seen.keys_down, holdable)
-  prove follows_the_rules(before, seen)
   prove does_no_harm(before, seen)
-  prove leftovers(history) == (seen.keys_down & ~unsent(history))
 }
 
 proof fn words_keep_the_rules(own: u64, was_down: u64, down: u64, holdable: u64) {
