@@ -23,17 +23,61 @@ Scans and chords are `u64`s with a bit for each key, in which 1 means closed. If
 
 | Call | What it does |
 |-|-|
-| `Keyboard<bits>.new(settle_scans)` | Starts with every key up. It fails with `BadSettlingTime` unless `settle_scans` is from 1 to 2^bits. `bits` can be from 0 to 62. Fewer are smaller, and quicker too unless `settle_scans` is 8 or less, which uses at most 3 of them. |
+| `Keyboard<bits>.new(settle_scans)` | Starts with every key up, all-up sending and no holdable keys. It fails with `BadSettlingTime` unless `settle_scans` is from 1 to 2^bits. `bits` can be from 0 to 62. Fewer are smaller, and quicker too unless `settle_scans` is 8 or less, which uses at most 3 of them. |
 | `scan(contacts)` | Takes one scan. If that ends a stroke, it returns the chord. |
 | `keys_down()` | The keys that are down now, after debouncing. |
-| `pending_chord()` | The keys of the stroke so far. |
+| `pending_chord()` | What would come out if the next scan ended the stroke, or 0 between strokes. |
+| `set_sending(sending)`, `sending()` | Choose or read when a chord is sent: `:all_up` or `:first_up`. |
+| `set_holdable(keys)`, `holdable()` | Choose or read the keys that can be held from one first-up chord into the next. |
 
 A key changes state on the `settle_scans`th scan in a row that differs from it. Five scans that are 1 ms apart span 4 ms, so that setting ignores any glitch of less than 4 ms.
 
 Three more modules can be imported by themselves:
 - `steno/debounce` has the `Debouncer`, for any contacts, whether or not they make chords.
-- `steno/chords` has the `Gatherer`, for keys that are already clean.
-- `steno/stenotype` has the simulated machine. Its `Timing` says how far apart the fingers land, and how long contacts chatter and glitch.
+- `steno/chords` has the `Gatherer`, for keys that are already clean. It has the same `set_sending` and `set_holdable`. Give its `add` every scan, since after a change to first-up a stroke can end with no key moving.
+- `steno/stenotype` has the simulated machine. Its `Timing` says how far apart the fingers land, and how long contacts chatter and glitch. It can `strike` one chord, or `roll` a passage.
+
+## All-up or first-up
+A stroke begins with a press, and its *own keys* are those pressed during it. A key that's still down after its chord was sent is a *leftover*, until it comes up.
+
+| | All-up | First-up |
+|-|-|-|
+| The chord comes out | when every key is up, leftovers too | on the first scan that leaves one of the stroke's own keys up |
+| It has | the stroke's own keys | those, and each holdable leftover that was down just before that scan |
+| Strokes that overlap | are one chord | stay apart |
+| A stuck key | stops all writing | is in one chord, and then a leftover |
+
+This program prints `11` and then `1100`, where all-up would give `1111`:
+
+```stet
+import keys/steno { Keyboard }
+import keys/steno/stenotype { Stenotype }
+
+fn main() {
+  var keyboard = Keyboard<3>.new(settle_scans: 5)
+  keyboard.set_sending(:first_up)
+
+  // For as long as this key stays down, it's in every chord.
+  keyboard.set_holdable(0b1)
+
+  var machine = Stenotype.new(seed: 1)
+  machine.roll([0b0011, 0b1100], overlap_scans: 10, contacts => {
+    if keyboard.scan(contacts) is some(chord) { Console.print(chord.to_radix(2)) }
+  })
+}
+```
+
+Either setting can be changed between any two scans, even with keys down. The change applies from the next scan, and `pending_chord()` shows it at once. Keys go on settling, and an open stroke keeps its own keys.
+
+First-up has limits:
+- A finger that lifts before another lands splits the stroke.
+- A key that lands before any of the previous stroke's has lifted joins that stroke.
+- A held key must be let go last. If it comes up before the scan that ends a stroke, it isn't in that chord.
+
+### Rolling on the simulator
+In `roll`, a stroke is held for `hold_scans` and then lifts only some of its keys. The next stroke's keys land `rest_scans` later, and the others lift `overlap_scans` after that. If the next stroke has any of those, they land again after one more rest, so a shared key always comes up in between. A stroke of just one key doesn't overlap the next, which would join it. A chord of 0 is a pause.
+
+First-up gives back exactly the passage, less its pauses, if the settling time is more than both `bounce_scans` and `glitch_scans`, and at most half of both `hold_scans` and `rest_scans`. That holds for any `roll_scans`, `overlap_scans` and holdable keys. The default `Timing` allows a settling time of 5 to 30 scans.
 
 ## The demo
     stet build demo/main.stet -o tmp/demo && tmp/demo
@@ -48,47 +92,66 @@ It draws one stroke scan by scan, and then prints a sentence on paper tape:
       clean  ___________########################################_____________
                                                                 ^ chord
 
+Last, it rolls that sentence, and prints what each way of sending makes of the same scans:
+
+    all-up    |                  T   |  the
+    all-up    |S K    AO     PB  T   |  ?
+    all-up    |   P H A          T   |  mat
+
+    first-up  |                  T   |  the
+    first-up  |  K    A          T   |  cat
+    first-up  |S      A          T   |  sat
+    first-up  |        O     PB      |  on
+    first-up  |                  T   |  the
+    first-up  |   P H A          T   |  mat
+
 ## Speed
 The times here are typical for one core of a shared x86-64 server, where they vary by a third from run to run.
 
-    stet build bench/typing.stet -o tmp/typing && tmp/typing 1 5 3 && tmp/typing 8 40 6
+    stet build bench/typing.stet -o tmp/typing && tmp/typing 1 5 3 && tmp/typing 8 40 6 first_up
 
 That replays a billion scans of fast typing, one to a call:
 
-| Scans a millisecond | Settling time | `bits` | Time | Size of the `Keyboard` |
-|-|-|-|-|-|
-| 1 | 5 scans | 3 | 1.6 s | 56 bytes |
-| 8 | 40 scans | 6 | 1.6 s | 80 bytes |
+| Scans a millisecond | Settling time | `bits` | All-up | First-up | Size of the `Keyboard` |
+|-|-|-|-|-|-|
+| 1 | 5 scans | 3 | 2.2 s | 2.6 s | 96 bytes |
+| 8 | 40 scans | 6 | 2.1 s | 2.5 s | 120 bytes |
+
+In the same runs, the version that had only all-up took 2.1 s for each.
 
 Scans don't all take the same time. One in which every contact agrees with its key skips the counters, and most scans of typing are like that. This times a hundred million scans of other input too:
 
     stet build bench/main.stet -o tmp/bench && tmp/bench
 
-| Input | 3 bits, settling in 5 | 8 bits, settling in 40 |
-|-|-|-|
-| Typing, at one scan a millisecond | 0.2 s | 0.5 s |
-| Noise on every contact | 0.4 s | 0.8 s |
-| Noise on one contact, which defeats branch prediction | 0.7 s | 1 s |
+| Input | 3 bits, settling in 5: all-up | First-up | 8 bits, settling in 40: all-up | First-up |
+|-|-|-|-|-|
+| Typing, at one scan a millisecond | 0.2 s | 0.25 s | 0.7 s | 0.7 s |
+| Noise on every contact | 0.5 s | 0.7 s | 1 s | 1 s |
+| Noise on one contact, which defeats branch prediction | 1 s | 1 s | 1.2 s | 1.2 s |
 
 ## What's proved
-These hold for any scans and any settling time, at every width of counter from 0 to 62 bits:
+These hold for any scans, any settling time and any changes of sending or holdable keys, at every width of counter from 0 to 62 bits:
 - Each key behaves as if it had an ordinary counter of its own, scan for scan (debounce.stet, steno.stet, proved.stet).
 - A key changes state only if its contact has read the new way for the whole settling time, so a shorter glitch never registers. If it has read one way for that long, the key is in that state (proved.stet).
-- A chord comes out on the scan that accepts a stroke's last release, and on no other. It has exactly the keys that were accepted during that stroke (proved.stet).
-- A key is in a chord exactly when, at some scan since the previous chord, its contact had been closed for the whole settling time. No chord is empty, and none is held back once every contact has been open for that long (proved.stet).
+- A chord comes out on the scan that ends its stroke, and on no other, with exactly the keys that the table under "All-up or first-up" gives. The pending chord is always what would come out. Both depend only on the settings and the debounced keys, so a glitch never ends a stroke or joins a chord (proved.stet).
+- Each press is among the own keys of the next chord, and of no other. No chord is made only of leftovers, and no press is still waiting once all keys are up (proved.stet).
+- A key is in a later chord without a new press only if it's holdable, and stayed down until just before the scan that sent it (proved.stet).
+- On a keyboard whose settings are never changed, a key is in a chord exactly when, at some scan since the previous chord, its contact had been closed for the whole settling time. No chord is empty, and none is held back once every contact has been open for that long (proved.stet).
 - A scan never panics or loops forever, and nor does making a keyboard.
 - A settling time is refused exactly when it's less than 1 or too long for the counters. The refusal holds that time and the longest that's allowed (debounce.stet, steno.stet).
+
+A `Gatherer` by itself is proved to follow the same rules for sending, one call at a time (chords.stet).
 
 The compiler also checks, at each of those widths, that a scan never allocates.
 
 The proofs stop at this package's calls. They say nothing about how firmware reads its contacts, or how evenly its scans are spaced. The check on allocating is of this package's own native build, and not of an importer's program or of JavaScript. To check a native program of yours, put `claim never allocates` on the function that scans. `bits` of more than 62 is a caller's mistake, and not a `BadSettlingTime`: `stet prove` and `stet release` refuse the caller's program, and any other build panics in `new`.
 
 ## What's only tested
-- The simulator: that its chatter and glitches fill the ranges in its `Timing`, that its contacts don't move in step, and the promise there that each stroke makes exactly its chord. test/hundred_million.stet checks every chord in a hundred million simulated scans.
-- Speed. test/worst_case_speed.stet fails if a hundred million noisy scans take more than 10 s of CPU time with 3 bits, or 40 s with 62. That's about ten times what they take, or more, so only the benchmarks would show a smaller slowdown.
+- The simulator: that its chatter and glitches fill the ranges in its `Timing`, that its contacts don't move in step, that rolled strokes overlap, that a seed's strokes stay the same, and the promises that each stroke makes exactly its chord and that first-up gives back a rolled passage. test/hundred_million.stet and test/hundred_million_rolled.stet each check every chord in a hundred million simulated scans.
+- Speed. test/worst_case_speed.stet fails if a hundred million noisy scans take more than 10 s of CPU time with 3 bits, or 40 s with 62, under either way of sending. That's about ten times what they take, or more, so only the benchmarks would show a smaller slowdown.
 - That an importer's release refuses counters that are too wide (test/too_wide.sh).
 - The wording of a refusal, and the demo.
 
-The tests also compare keys at every width, and chords at 3 and 6 bits, with the sixty-four plain counters in plain.tests. The longest settling time that they count out is 1,100,000 scans, so longer ones rest on the proofs alone.
+The tests also compare keys at every width, and chords at 3 and 6 bits, with the sixty-four plain counters in plain.tests. They compare both ways of sending with a plain version there too, while the settings change. The longest settling time that they count out is 1,100,000 scans, so longer ones rest on the proofs alone.
 
 The package hasn't been tried on a real keyboard.
