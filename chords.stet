@@ -5,8 +5,6 @@
 
 pub module
 
-import hint
-
 // A stroke ends when every key is up, or else as soon as one of its own keys is.
 pub type Sending = all_up | first_up
 
@@ -59,28 +57,23 @@ pub inline fn Gatherer.add(edit self, keys_down: u64) -> u64? {
   claim @own == (if result is none { old @own } else { 0 }) | (keys_down & ~(old @down))
 
   pressed = keys_down & ~replace(edit @down, keys_down)
-  match @sending {
-    :all_up => {
-      // These two tests compile to a quicker scanning loop than a single condition does.
-      if keys_down != 0 {
-        @own |= pressed
-        @pending = @own
-        return none
-      }
 
-      if @own == 0 { return none }
-      @own = 0
-      replace(edit @pending, 0)
-    }
-    :first_up => {
-      // This keeps first-up's code out of all-up's way, and costs first-up little.
-      hint.cold_path()
-      chord = if (@own & ~keys_down) != 0 { some(@pending) } else { none }
-      @own = if chord is none { @own | pressed } else { pressed }
-      @pending = with_held_keys(:first_up, @own, keys_down & @holdable)
-      chord
-    }
+  // Other shapes of this compile to a slower all-up scan, so run the benchmarks if you change it.
+  var chord: u64 = 0
+  if @sending == :first_up {
+    if (@own & ~keys_down) != 0 { (chord, @own) = (@pending, 0) }
+    @own |= pressed
+    @pending = with_held_keys(@sending, @own, keys_down & @holdable)
+  } else if keys_down != 0 {
+    @own |= pressed
+    @pending = @own
+    return none
+  } else {
+    @own = 0
+    chord = replace(edit @pending, 0)
   }
+
+  if chord == 0 { none } else { some(chord) }
 }
 
 inline fn with_held_keys(sending: Sending, own: u64, held: u64) -> u64 {
