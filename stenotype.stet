@@ -78,18 +78,15 @@ pub fn Stenotype.roll<E>(
 
 // Chooses the keys of a chord that stay down until the next one has begun.
 fn Stenotype.choose_lingering(edit self, chord: u64, next: u64) -> u64 {
-  if chord.count_ones() < 2 or next == 0 { return 0 }
-
-  // One key has to be free to begin the next stroke, and one has to end this one.
-  first_to_land = @choose_key(next)
-  last_to_lift = @choose_key(chord & ~first_to_land)
-  first_to_lift = @choose_key(chord & ~last_to_lift)
+  // An overlap takes a key to begin the next stroke, one to linger and one to end this stroke.
+  first_to_land = @choose_key(next) else return 0
+  last_to_lift = @choose_key(chord & ~first_to_land) else return 0
+  first_to_lift = @choose_key(chord & ~last_to_lift) else return 0
   last_to_lift | (chord & ~first_to_land & ~first_to_lift & @rng.next())
 }
 
-fn Stenotype.choose_key(edit self, keys: u64) -> u64 {
-  require keys != 0
-
+fn Stenotype.choose_key(edit self, keys: u64) -> u64? {
+  if keys == 0 { return none }
   var left = keys
   for _ in 0..@rng.below(keys.count_ones()) { left = masks.clear_first_set_bit(left) }
   left ^ masks.clear_first_set_bit(left)
