@@ -114,10 +114,10 @@ That replays a billion scans of fast typing, one to a call:
 
 | Scans a millisecond | Settling time | `bits` | All-up | First-up | Size of the `Keyboard` |
 |-|-|-|-|-|-|
-| 1 | 5 scans | 3 | 2.2 s | 2.6 s | 96 bytes |
-| 8 | 40 scans | 6 | 2.1 s | 2.5 s | 120 bytes |
+| 1 | 5 scans | 3 | 1.4 s | 1.4 s | 96 bytes |
+| 8 | 40 scans | 6 | 1.2 s | 1.2 s | 120 bytes |
 
-In the same runs, the version that had only all-up took 2.1 s for each.
+Those are the medians of 25 runs. In the same runs, the version that had only all-up was about 4% quicker, which is 0.05 ns a scan.
 
 Scans don't all take the same time. One in which every contact agrees with its key skips the counters, and most scans of typing are like that. This times a hundred million scans of other input too:
 
@@ -125,9 +125,9 @@ Scans don't all take the same time. One in which every contact agrees with its k
 
 | Input | 3 bits, settling in 5: all-up | First-up | 8 bits, settling in 40: all-up | First-up |
 |-|-|-|-|-|
-| Typing, at one scan a millisecond | 0.2 s | 0.25 s | 0.7 s | 0.7 s |
-| Noise on every contact | 0.5 s | 0.7 s | 1 s | 1 s |
-| Noise on one contact, which defeats branch prediction | 1 s | 1 s | 1.2 s | 1.2 s |
+| Typing, at one scan a millisecond | 0.14 s | 0.17 s | 0.35 s | 0.35 s |
+| Noise on every contact | 0.2 s | 0.3 s | 0.45 s | 0.5 s |
+| Noise on one contact, which defeats branch prediction | 0.7 s | 0.7 s | 0.75 s | 0.75 s |
 
 ## What's proved
 These hold for any scans, any settling time and any changes of sending or holdable keys, at every width of counter from 0 to 62 bits:
