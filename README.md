@@ -117,7 +117,7 @@ That replays a billion scans of fast typing, one to a call:
 | 1 | 5 scans | 3 | 1.4 s | 1.4 s | 96 bytes |
 | 8 | 40 scans | 6 | 1.2 s | 1.2 s | 120 bytes |
 
-Those are the medians of 25 runs. In the same runs, the version that had only all-up was about 4% quicker, which is 0.05 ns a scan.
+Those are the medians of 25 runs. In the same runs, the version that had only all-up was about 4% quicker, which is 0.05 ns a scan. Where a caller's loop lands in memory can matter more. Some builds of an all-up program took about 0.3 ns a scan longer than others with the same loop.
 
 Scans don't all take the same time. One in which every contact agrees with its key skips the counters, and most scans of typing are like that. This times a hundred million scans of other input too:
 
