@@ -34,8 +34,17 @@ pub type Debouncer<bits> {
   flips: [Mask; bits],
   // If this is true, the counters act as if `bits` were at most `short_bits`.
   is_short: Bool,
+  settling_time: Int,
+  // Word i has bit i of every key's streak, which is how many scans in a row have differed from it.
+  //
+  // A counter can't hold a streak that has reached the settling time, as one can when that time is
+  // shortened. So a change saves the streaks here, in case there's another before the next scan.
+  // Letting the counters overflow into one more word would be smaller, but scans would be slower.
+  saved_streaks: [u64; bits],
+  are_streaks_saved: Bool,
 }
-  claim every key in 0..64 { 0 <= @streak(key) < @settle_scans() }
+  claim @settling_time == two_to(@bits_in_use()) - starting_value(@flips, @bits_in_use())
+  claim every key in 0..64 { 0 <= @counted(key) == min(@streak(key), @settling_time - 1) }
 
 pub data BadSettlingTime { scans: Int, max_scans: Int }
 
@@ -67,25 +76,48 @@ pub fn Debouncer.new<bits>(settle_scans: Int) -> Debouncer<bits> fails BadSettli
     every key in 0..64 { result.counter(key).streak == 0 }
   }
 
-  max_scans = 1 << bits
-  if not (1 <= settle_scans <= max_scans) {
-    fail BadSettlingTime { scans: settle_scans, max_scans }
+  check_settling_time(settle_scans, max_scans: 1 << bits)
+  Debouncer {
+    accepted: 0,
+    last_contacts: 0,
+    counters: [0; bits],
+    flips: flips_for<bits>(settle_scans),
+    is_short: settle_scans <= 1 << short_bits,
+    settling_time: settle_scans,
+    saved_streaks: [0; bits],
+    are_streaks_saved: false,
   }
-
-  // These are the starting value's bits, inverted.
-  inverted = u64(settle_scans - 1)
-  var flips: [Mask; bits] = [0; bits]
-  for i in 0..bits {
-    flips[i] = if ((inverted >> i) & 1) == 1 { -1 } else { 0 }
-  }
-
-  is_short = settle_scans <= 1 << short_bits
-
-  proof starting_value_is_complement(flips, inverted, bits)
-  proof starting_value_is_complement(flips, inverted, min(bits, short_bits))
-
-  Debouncer { accepted: 0, last_contacts: 0, counters: [0; bits], flips, is_short }
 }
+
+// The settling time can be changed between any two scans, and applies from the next. Each key keeps
+// its streak, so one that has already differed for that long changes state if it differs once more.
+pub fn Debouncer.set_settle_scans<bits>(edit self, settle_scans: Int) fails BadSettlingTime {
+  claim never allocates
+  claim never panics
+  claim terminates
+  claim succeeds == (1 <= settle_scans <= 1 << bits)
+  claim if fails BadSettlingTime { scans, max_scans: most } {
+    scans == settle_scans and most == 1 << bits
+  }
+
+  claim if succeeds { @settle_scans() == settle_scans } else { identical(self, old self) }
+  claim @accepted == old @accepted
+  claim every key in 0..64 { @counter(key) == (old self).counter(key) }
+
+  check_settling_time(settle_scans, max_scans: 1 << bits)
+  if not @are_streaks_saved {
+    read_streaks(edit @saved_streaks, @counters, @flips, @bits_in_use(), @settling_time)
+    @are_streaks_saved = true
+  }
+
+  @settling_time = settle_scans
+  @flips = flips_for<bits>(settle_scans)
+  @is_short = settle_scans <= 1 << short_bits
+  load_counters(edit @counters, @saved_streaks, @flips, settle_scans)
+}
+
+// The settling time that's in force.
+pub fn Debouncer.settle_scans<bits>(self) -> Int { @settling_time }
 
 // Takes one scan of the contacts, and returns the keys that are now accepted as down.
 pub inline fn Debouncer.scan<bits>(edit self, contacts: u64) -> u64 {
@@ -117,6 +149,7 @@ pub inline fn Debouncer.scan<bits>(edit self, contacts: u64) -> u64 {
     carry = next_carry
   }
 
+  @are_streaks_saved = false
   @accepted ^= (contacts ^ @accepted) & carry
   prove every key in 0..64 {
     @counter(key) == (old self).counter(key).after(has_bit(contacts, key), @settle_scans())
@@ -127,13 +160,73 @@ pub inline fn Debouncer.scan<bits>(edit self, contacts: u64) -> u64 {
   @accepted
 }
 
+fn Debouncer.bits_in_use<bits>(self) -> Int {
+  if @is_short { min(bits, short_bits) } else { bits }
+}
+
+fn check_settling_time(scans: Int, max_scans: Int) fails BadSettlingTime {
+  if not (1 <= scans <= max_scans) { fail BadSettlingTime { scans, max_scans } }
+}
+
+fn flips_for<bits>(settle_scans: Int) -> [Mask; bits] {
+  // These are the starting value's bits, inverted.
+  inverted = u64(settle_scans - 1)
+  var flips: [Mask; bits] = [0; bits]
+  for i in 0..bits {
+    flips[i] = if ((inverted >> i) & 1) == 1 { -1 } else { 0 }
+  }
+
+  proof starting_value_is_complement(flips, inverted, bits)
+  proof starting_value_is_complement(flips, inverted, min(bits, short_bits))
+  flips
+}
+
+// A counter starts `settle_scans` short of overflowing, so adding that leaves just the streak.
+fn read_streaks(
+  edit streaks: [u64],
+  counters: [u64],
+  flips: [Mask],
+  bits_in_use: Int,
+  settle_scans: Int,
+) {
+  for i in 0..streaks.size {
+    // A bit that isn't in use would always have been 1.
+    streaks[i] = if i < bits_in_use { counters[i] ^ widened(flips[i]) } else { u64.max_value() }
+  }
+
+  _ = add_to_each(edit streaks, u64(settle_scans))
+}
+
+// Sets each counter to its starting value plus its streak. One that would overflow is left full, so
+// that it does on the next scan.
+fn load_counters(edit counters: [u64], streaks: [u64], flips: [Mask], settle_scans: Int) {
+  counters.copy_from(streaks)
+  overflowed = add_to_each(edit counters, u64((1 << counters.size) - settle_scans))
+  for i in 0..counters.size { counters[i] = (counters[i] | overflowed) ^ widened(flips[i]) }
+}
+
+// Adds `amount` to sixty-four numbers that are stored vertically, and returns those that overflow.
+fn add_to_each(edit words: [u64], amount: u64) -> u64 {
+  var carry: u64 = 0
+  for i in 0..words.size {
+    word = words[i]
+    if ((amount >> i) & 1) == 1 {
+      (words[i], carry) = (~word ^ carry, word | carry)
+    } else {
+      (words[i], carry) = (word ^ carry, word & carry)
+    }
+  }
+
+  carry
+}
+
 // The claims above are written in terms of these definitions, which are never compiled.
 
 // One key's ordinary counter. Its streak is how many scans in a row have differed from its state.
 pub spec data Counter { is_down: Bool, streak: Int }
 
 pub spec fn Counter.after(self, is_closed: Bool, settle_scans: Int) -> Counter {
-  if is_closed == @is_down or @streak + 1 == settle_scans {
+  if is_closed == @is_down or @streak + 1 >= settle_scans {
     Counter { is_down: is_closed, streak: 0 }
   } else {
     Counter { is_down: @is_down, streak: @streak + 1 }
@@ -145,15 +238,13 @@ pub spec fn Debouncer.counter<bits>(self, key: Int) -> Counter {
   Counter { is_down: has_bit(@accepted, key), streak: @streak(key) }
 }
 
-pub spec fn Debouncer.settle_scans<bits>(self) -> Int {
-  two_to(@bits_in_use()) - starting_value(@flips, @bits_in_use())
-}
-
 spec fn Debouncer.streak<bits>(self, key: Int) -> Int {
   if has_bit(@last_contacts, key) == has_bit(@accepted, key) { return 0 }
-  counter_value(@counters, @flips, key, @bits_in_use()) - starting_value(@flips, @bits_in_use())
+  if @are_streaks_saved { counter_value(@saved_streaks, [], key, bits) } else { @counted(key) }
 }
 
-spec fn Debouncer.bits_in_use<bits>(self) -> Int {
-  if @is_short { min(bits, short_bits) } else { bits }
+// As much of a key's streak as its counter holds.
+spec fn Debouncer.counted<bits>(self, key: Int) -> Int {
+  if has_bit(@last_contacts, key) == has_bit(@accepted, key) { return 0 }
+  counter_value(@counters, @flips, key, @bits_in_use()) - starting_value(@flips, @bits_in_use())
 }

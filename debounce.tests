@@ -110,3 +110,93 @@ test "every history of two contacts over six scans matches separate counters" {
     }
   }
 }
+
+type Step = scan(u64) | set(Int)
+
+// The keys that are down after each scan.
+fn accepted_through_changes(settle_scans: Int, steps: [Step]) -> List<u64> {
+  var debouncer = Debouncer<2>.new(settle_scans), accepted = List<u64>()
+  for step in steps {
+    match step {
+      :scan(contacts) => accepted.push(debouncer.scan(contacts))
+      :set(scans) => debouncer.set_settle_scans(scans)
+    }
+  }
+
+  accepted
+}
+
+test accepted_through_changes {
+  // A key that's down stays down, and takes the new time to come up.
+  1, [:scan(1), :set(2), :scan(0), :scan(0)]                    => [1, 1, 0]
+  // A key that's settling keeps its streak, under a longer time or a shorter one.
+  2, [:scan(1), :set(4), :scan(1), :scan(1), :scan(1)]          => [0, 0, 0, 1]
+  4, [:scan(1), :set(3), :scan(1), :scan(1)]                    => [0, 0, 1]
+  // If that's already long enough, it settles on the next scan, unless its contact has gone back.
+  4, [:scan(3), :scan(3), :scan(3), :set(2), :scan(1)]          => [0, 0, 0, 1]
+  4, [:scan(1), :scan(1), :set(2), :scan(0), :scan(1)]          => [0, 0, 0, 0]
+  // A time that no scan sees has no effect.
+  4, [:scan(1), :scan(1), :set(1), :set(4), :scan(1), :scan(1)] => [0, 0, 0, 1]
+}
+
+test "a change to a time that the counters can't hold is refused, and changes nothing" {
+  asked = each(Int.min_value(), -1, 0, 9, Int.max_value())
+  var debouncer = Debouncer<3>.new(2)
+  expect debouncer.scan(1) == 0
+  before = debouncer
+  expect debouncer.set_settle_scans(asked) fails BadSettlingTime { scans, max_scans: 8 }
+    and scans == asked
+
+  expect debouncer == before and debouncer.settle_scans() == 2
+}
+
+test "a long streak outlasts changes to the shortest time and the longest" {
+  var debouncer = Debouncer<62>.new(100_000)
+  for _ in 0..70_000 { expect debouncer.scan(all_keys) == 0 }
+  for scans in [1, 1 << 62, 8, 70_002] {
+    debouncer.set_settle_scans(scans)
+    expect debouncer.settle_scans() == scans and debouncer.accepted == 0
+  }
+
+  expect debouncer.scan(all_keys) == 0 and debouncer.scan(all_keys) == all_keys
+}
+
+// The times fall on both sides of 8, beyond which a counter uses all of its words.
+fn expect_same_as_plain_through_changes<bits>(seed: u64) {
+  var debouncer = Debouncer<bits>.new(1), counters = plain.Counters.new(1)
+  var rng = random.new(seed), contacts: u64 = 0
+  for _ in 0..300 {
+    if rng.chance(0.1) {
+      for _ in 0..rng.between(1, 3) {
+        scans = if rng.chance(0.2) { 1 << bits } else { rng.between(1, min(20, 1 << bits)) }
+        debouncer.set_settle_scans(scans)
+        counters.settle_scans = scans
+      }
+    }
+
+    contacts ^= rng.next() & rng.next() & rng.next()
+    if rng.chance(0.02) { contacts = debouncer.accepted }
+    expect debouncer.scan(contacts) == counters.scan(contacts)
+    expect debouncer.settle_scans() == counters.settle_scans
+  }
+
+  if bits > 0 { expect_same_as_plain_through_changes<bits - 1>(seed) }
+}
+
+test "busy contacts match separate counters at every width, while the settling time changes" {
+  expect_same_as_plain_through_changes<62>(each(1, 2, 3))
+}
+
+test "a streak of any length matches a separate counter, through any two changes" {
+  streak = each(0..16)
+  for first in 1..=16 {
+    for second in 1..=16 {
+      var debouncer = Debouncer<4>.new(16), counters = plain.Counters.new(16)
+      for _ in 0..streak { expect debouncer.scan(1) == counters.scan(1) }
+      debouncer.set_settle_scans(first)
+      debouncer.set_settle_scans(second)
+      counters.settle_scans = second
+      for _ in streak..=16 { expect debouncer.scan(1) == counters.scan(1) }
+    }
+  }
+}
