@@ -53,8 +53,28 @@ pub fn Keyboard.new<bits>(settle_scans: Int) -> Keyboard<bits> fails BadSettling
   Keyboard { debouncer: Debouncer<bits>.new(settle_scans), gatherer: Gatherer.new(), is_due: false }
 }
 
-// Either setting can be changed between any two scans. It applies from the next scan, and the
-// pending chord shows it at once.
+// The settling time can be changed between any two scans, and applies from the next. A key that's
+// part-way through settling keeps its count. It refuses the same times as `new`.
+pub fn Keyboard.set_settle_scans<bits>(edit self, settle_scans: Int) fails BadSettlingTime {
+  claim never allocates
+  claim never panics
+  claim terminates
+  claim succeeds == (1 <= settle_scans <= 1 << bits)
+  claim if fails BadSettlingTime { scans, max_scans: most } {
+    scans == settle_scans and most == 1 << bits
+  }
+
+  claim if succeeds { @settle_scans() == settle_scans } else { identical(self, old self) }
+  claim @sending() == (old self).sending() and @holdable() == (old self).holdable()
+  claim @keys_down() == (old self).keys_down() and @own_keys() == (old self).own_keys()
+  claim @pending_chord() == (old self).pending_chord()
+  claim every key in 0..64 { @counter(key) == (old self).counter(key) }
+
+  @debouncer.set_settle_scans(settle_scans)
+}
+
+// The sending and the holdable keys can also be changed between any two scans. A change applies
+// from the next scan, and the pending chord shows it at once.
 pub fn Keyboard.set_sending<bits>(edit self, sending: Sending) {
   claim never panics
   claim @sending() == sending and @holdable() == (old self).holdable()
@@ -116,13 +136,13 @@ pub fn Keyboard.pending_chord<bits>(self) -> u64 {
   @gatherer.pending
 }
 
+pub fn Keyboard.settle_scans<bits>(self) -> Int { @debouncer.settle_scans() }
+
 pub fn Keyboard.sending<bits>(self) -> Sending { @gatherer.sending }
 
 pub fn Keyboard.holdable<bits>(self) -> u64 { @gatherer.holdable }
 
 // These let a proof speak of the debouncer and the gatherer, and are never compiled.
-
-pub spec fn Keyboard.settle_scans<bits>(self) -> Int { @debouncer.settle_scans() }
 
 pub spec fn Keyboard.counter<bits>(self, key: Int) -> debounce.Counter { @debouncer.counter(key) }
 

@@ -62,7 +62,7 @@ fn names_of(word: u64) -> Text {
 data Played { chords: Text, pending: Text }
 
 // Each word has the contacts that are closed on one scan. Here and in the result, "-" means none.
-fn play(edit keyboard: Keyboard<2>, scans: Str) -> Played {
+fn play<bits>(edit keyboard: Keyboard<bits>, scans: Str) -> Played {
   var sent = List<Text>(), pending = List<Text>()
   for contacts in scans.words() {
     chord = keyboard.scan(keys(contacts))
@@ -163,6 +163,87 @@ test "a bad settling time is refused" {
   expect Keyboard<2>.new(5) fails BadSettlingTime { scans: 5, max_scans: 4 }
 }
 
+test "the settling time can be made longer" {
+  var keyboard = Keyboard<3>.new(2)
+  expect play(edit keyboard, "A A - -").chords == "- - - A" and keyboard.settle_scans() == 2
+  keyboard.set_settle_scans(3)
+  expect keyboard.settle_scans() == 3
+  expect play(edit keyboard, "B B - B B B - - -").chords == "- - - - - - - - B"
+}
+
+test "the settling time can be made shorter" {
+  var keyboard = Keyboard<3>.new(3)
+  expect play(edit keyboard, "A A A - - -").chords == "- - - - - A"
+  keyboard.set_settle_scans(1)
+  expect play(edit keyboard, "B -").chords == "- B"
+}
+
+test "a stroke goes on through a change of settling time" {
+  var keyboard = Keyboard<3>.new(2)
+  expect play(edit keyboard, "A A").chords == "- -"
+  keyboard.set_settle_scans(3)
+  expect keyboard.keys_down() == keys("A") and keyboard.pending_chord() == keys("A")
+  expect play(edit keyboard, "AB AB AB - - -").chords == "- - - - - AB"
+}
+
+test "a held key stays a leftover through a change of settling time" {
+  var keyboard = Keyboard<3>.new(1)
+  keyboard.set_sending(:first_up)
+  keyboard.set_holdable(keys("A"))
+  expect play(edit keyboard, "AB A").chords == "- AB"
+  keyboard.set_settle_scans(2)
+  expect play(edit keyboard, "AC AC A A - -").chords == "- - - AC - -"
+}
+
+test "a refused settling time leaves the last one in force" {
+  var keyboard = Keyboard<3>.new(2)
+  for asked in [0, -1, 9] {
+    expect keyboard.set_settle_scans(asked) fails BadSettlingTime { scans, max_scans: 8 }
+      and scans == asked
+
+    expect keyboard.settle_scans() == 2
+  }
+
+  expect play(edit keyboard, "A A - -").chords == "- - - A"
+  keyboard.set_settle_scans(8)
+  expect keyboard.settle_scans() == 8
+}
+
+test "a change can use the counters' whole range, whatever time they began with" {
+  var keyboard = Keyboard<6>.new(5)
+  for scans in [64, 5] {
+    keyboard.set_settle_scans(scans)
+    stroke = "A ".repeat(scans) + "- ".repeat(scans)
+    expect play(edit keyboard, stroke).chords == "- ".repeat(2 * scans - 1) + "A"
+  }
+}
+
+test "a release that has outlasted a shorter time ends its stroke on the next scan" {
+  var keyboard = Keyboard<3>.new(4)
+  expect play(edit keyboard, "A A A A - - -").chords == "- - - - - - -"
+  keyboard.set_settle_scans(2)
+  expect keyboard.keys_down() == keys("A") and keyboard.pending_chord() == keys("A")
+  expect play(edit keyboard, "- -").chords == "A -"
+}
+
+test "a key still settles if firmware sets the same time before every scan" {
+  var keyboard = Keyboard<3>.new(3)
+  for contacts in "A A A - -".words() {
+    expect play(edit keyboard, contacts).chords == "-"
+    keyboard.set_settle_scans(3)
+  }
+
+  expect play(edit keyboard, "-").chords == "A"
+}
+
+test "a chord that's due after a change to first-up outlasts a change of settling time" {
+  var keyboard = Keyboard<3>.new(1)
+  expect play(edit keyboard, "AB A").chords == "- -"
+  keyboard.set_sending(:first_up)
+  keyboard.set_settle_scans(2)
+  expect play(edit keyboard, "A").chords == "AB"
+}
+
 type SettleScans = Int where 1 <= it <= 8
 type RunLength = Int where 1 <= it <= 10
 
@@ -228,7 +309,7 @@ fn Pair.new(settle_scans: Int) -> Pair {
   }
 }
 
-type Step = scan(u64) | set_sending(Sending) | set_holdable(u64)
+type Step = scan(u64) | set_sending(Sending) | set_holdable(u64) | set_settle_scans(Int)
 
 fn Pair.follow(edit self, step: Step) {
   match step {
@@ -245,8 +326,16 @@ fn Pair.follow(edit self, step: Step) {
       @keyboard.set_holdable(holdable)
       @strokes.holdable = holdable
     }
+    :set_settle_scans(scans) if 1 <= scans <= 4 => {
+      @keyboard.set_settle_scans(scans)
+      @counters.settle_scans = scans
+    }
+    :set_settle_scans(scans) => {
+      expect @keyboard.set_settle_scans(scans) fails BadSettlingTime { max_scans: 4, .. }
+    }
   }
 
+  expect @keyboard.settle_scans() == @counters.settle_scans
   expect @keyboard.pending_chord() == @strokes.pending()
 }
 
@@ -277,13 +366,28 @@ test "every history of two contacts and the settings, over five steps, matches t
   follow_every_history(pair, steps, 5)
 }
 
+test "so does every history of one contact and the settling time, over six steps" {
+  steps: List<Step> = [
+    :scan(0),
+    :scan(1),
+    :set_settle_scans(1),
+    :set_settle_scans(2),
+    :set_settle_scans(4),
+    :set_settle_scans(5),
+  ]
+
+  follow_every_history(Pair.new(3), steps, 6)
+}
+
 // Only a few contacts move, or strokes would hardly ever share keys or end with all of them up.
 test "busy contacts match the plain version while the settings change" (seed: u64) {
+  chance_of_new_time = each(0.0, 0.2)
   var rng = random.new(seed), pair = Pair.new(1 + Int(seed % 4)), contacts: u64 = 0
   moving = List.filled_by(4, _ => u64(1) << rng.below(64))
   for _ in 0..400 {
     if rng.chance(0.1) { pair.follow(:set_sending(Sending.all[rng.below(2)])) }
     if rng.chance(0.1) { pair.follow(:set_holdable(rng.next())) }
+    while rng.chance(chance_of_new_time) { pair.follow(:set_settle_scans(rng.between(0, 5))) }
     for key in moving {
       if rng.chance(0.2) { contacts ^= key }
     }
