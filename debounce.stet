@@ -43,6 +43,7 @@ pub type Debouncer<bits> {
   saved_streaks: [u64; bits],
   are_streaks_saved: Bool,
 }
+  claim @settling_time == two_to(bits) - starting_value(@flips, bits)
   claim @settling_time == two_to(@bits_in_use()) - starting_value(@flips, @bits_in_use())
   claim every key in 0..64 { 0 <= @counted(key) == min(@streak(key), @settling_time - 1) }
 
@@ -114,6 +115,9 @@ pub fn Debouncer.set_settle_scans<bits>(edit self, settle_scans: Int) fails BadS
   @flips = flips_for<bits>(settle_scans)
   @is_short = settle_scans <= 1 << short_bits
   load_counters(edit @counters, @saved_streaks, @flips, settle_scans)
+  prove every key in 0..64 { @counted(key) == min(@streak(key), settle_scans - 1) } by {
+    low_bits_are_enough(@counters, @flips, key, @bits_in_use(), bits)
+  }
 }
 
 // The settling time that's in force.
@@ -169,6 +173,15 @@ fn check_settling_time(scans: Int, max_scans: Int) fails BadSettlingTime {
 }
 
 fn flips_for<bits>(settle_scans: Int) -> [Mask; bits] {
+  proved require 1 <= settle_scans <= 1 << bits
+
+  spec short = min(bits, short_bits)
+
+  claim settle_scans == two_to(bits) - starting_value(result, bits)
+  claim if settle_scans <= 1 << short_bits {
+    settle_scans == two_to(short) - starting_value(result, short)
+  }
+
   // These are the starting value's bits, inverted.
   inverted = u64(settle_scans - 1)
   var flips: [Mask; bits] = [0; bits]
@@ -177,7 +190,7 @@ fn flips_for<bits>(settle_scans: Int) -> [Mask; bits] {
   }
 
   proof starting_value_is_complement(flips, inverted, bits)
-  proof starting_value_is_complement(flips, inverted, min(bits, short_bits))
+  proof starting_value_is_complement(flips, inverted, short)
   flips
 }
 
@@ -189,9 +202,28 @@ fn read_streaks(
   bits_in_use: Int,
   settle_scans: Int,
 ) {
+  spec bits = streaks.size
+
+  proved require 0 <= bits_in_use <= bits < 63 and counters.size == bits and flips.size == bits
+  proved require settle_scans == two_to(bits_in_use) - starting_value(flips, bits_in_use)
+
+  claim every key in 0..64 {
+    streak = counter_value(counters, flips, key, bits_in_use) - starting_value(flips, bits_in_use)
+    streak < 0 or value_of(streaks, key, bits) == streak
+  }
+
   for i in 0..streaks.size {
     // A bit that isn't in use would always have been 1.
     streaks[i] = if i < bits_in_use { counters[i] ^ widened(flips[i]) } else { u64.max_value() }
+  }
+
+  proof two_to_is_shift(bits_in_use)
+  proof two_to_is_shift(bits)
+  prove every key in 0..64 {
+    two_to(bits) - value_of(streaks, key, bits)
+      == two_to(bits_in_use) - counter_value(counters, flips, key, bits_in_use)
+  } by {
+    widening_keeps_room(counters, flips, streaks, key, bits_in_use, bits)
   }
 
   _ = add_to_each(edit streaks, u64(settle_scans))
@@ -200,21 +232,59 @@ fn read_streaks(
 // Sets each counter to its starting value plus its streak. One that would overflow is left full, so
 // that it does on the next scan.
 fn load_counters(edit counters: [u64], streaks: [u64], flips: [Mask], settle_scans: Int) {
+  spec bits = counters.size
+
+  proved require bits < 63 and streaks.size == bits and flips.size == bits
+  proved require 1 <= settle_scans <= two_to(bits)
+
+  claim every key in 0..64 {
+    counter_value(counters, flips, key, bits)
+      == two_to(bits) - settle_scans + min(value_of(streaks, key, bits), settle_scans - 1)
+  }
+
+  proof two_to_is_shift(bits)
   counters.copy_from(streaks)
   overflowed = add_to_each(edit counters, u64((1 << counters.size) - settle_scans))
+  spec sums = counters
   for i in 0..counters.size { counters[i] = (counters[i] | overflowed) ^ widened(flips[i]) }
+  prove every key in 0..64 {
+    counter_value(counters, flips, key, bits)
+      == if has_bit(overflowed, key) { two_to(bits) - 1 } else { value_of(sums, key, bits) }
+  } by {
+    setting_every_bit_fills(sums, counters, flips, overflowed, key, bits)
+  }
 }
 
 // Adds `amount` to sixty-four numbers that are stored vertically, and returns those that overflow.
 fn add_to_each(edit words: [u64], amount: u64) -> u64 {
+  spec bits = words.size
+
+  proved require bits < 63
+
+  claim every key in 0..64 {
+    value_of(words, key, bits) + (if has_bit(result, key) { two_to(bits) } else { 0 })
+      == value_of(old words, key, bits) + Int(amount) % (1 << bits)
+  }
+
   var carry: u64 = 0
   for i in 0..words.size {
+    invariant carry == sum_carry(old words, amount, i)
+    invariant every j in 0..i { words[j] == sum_word(old words, amount, j) }
+    invariant every j in i..bits { words[j] == (old words)[j] }
+
     word = words[i]
     if ((amount >> i) & 1) == 1 {
       (words[i], carry) = (~word ^ carry, word | carry)
     } else {
       (words[i], carry) = (word ^ carry, word & carry)
     }
+  }
+
+  prove every key in 0..64 {
+    value_of(words, key, bits) + (if has_bit(carry, key) { two_to(bits) } else { 0 })
+      == value_of(old words, key, bits) + Int(amount) % (1 << bits)
+  } by {
+    one_number_adds(old words, words, amount, key, bits)
   }
 
   carry
@@ -240,7 +310,7 @@ pub spec fn Debouncer.counter<bits>(self, key: Int) -> Counter {
 
 spec fn Debouncer.streak<bits>(self, key: Int) -> Int {
   if has_bit(@last_contacts, key) == has_bit(@accepted, key) { return 0 }
-  if @are_streaks_saved { counter_value(@saved_streaks, [], key, bits) } else { @counted(key) }
+  if @are_streaks_saved { value_of(@saved_streaks, key, bits) } else { @counted(key) }
 }
 
 // As much of a key's streak as its counter holds.

@@ -98,3 +98,100 @@ proof fn one_counter_advances(
     one_word_advances(before[n - 1], flip_at(flips, n - 1), reset, carry, key)
   }
 }
+
+// The rest is about a change of settling time.
+
+// One key's number, in words that have no flips.
+spec fn value_of(words: [u64], key: Int, n: Int) -> Int {
+  claim 0 <= result < two_to(n)
+
+  if n <= 0 { return 0 }
+  value_of(words, key, n - 1) + if has_bit(word_at(words, n - 1), key) { two_to(n - 1) } else { 0 }
+}
+
+// The keys whose numbers carry into bit n, when `amount` is added to each.
+spec fn sum_carry(words: [u64], amount: u64, n: Int) -> u64 {
+  if not (0 < n <= 64) { return 0 }
+  word = word_at(words, n - 1)
+  carry = sum_carry(words, amount, n - 1)
+  if has_bit(amount, n - 1) { word | carry } else { word & carry }
+}
+
+spec fn sum_word(words: [u64], amount: u64, i: Int) -> u64 {
+  word = word_at(words, i)
+  (if has_bit(amount, i) { ~word } else { word }) ^ sum_carry(words, amount, i)
+}
+
+proof fn one_number_adds(before: [u64], after: [u64], amount: u64, key: Int, n: Int) {
+  require 0 <= key < 64, 0 <= n <= after.size, n < 63
+  require every i in 0..n { after[i] == sum_word(before, amount, i) }
+
+  spec overflows = has_bit(sum_carry(before, amount, n), key)
+
+  claim value_of(after, key, n) + (if overflows { two_to(n) } else { 0 })
+    == value_of(before, key, n) + Int(amount) % (1 << n)
+
+  if n > 0 {
+    one_number_adds(before, after, amount, key, n - 1)
+    two_to_is_shift(n - 1)
+    prove Int(amount) % (1 << n)
+      == Int(amount) % (1 << (n - 1)) + (if has_bit(amount, n - 1) { 1 << (n - 1) } else { 0 })
+  }
+}
+
+// A counter with more bits, which are all 1, is just as far from overflowing.
+proof fn widening_keeps_room(
+  counters: [u64],
+  flips: [Mask],
+  words: [u64],
+  key: Int,
+  in_use: Int,
+  n: Int,
+) {
+  require 0 <= key < 64, 0 <= in_use, 0 <= n <= words.size
+  require every i in 0..n {
+    words[i] == if i < in_use { word_at(counters, i) ^ flip_at(flips, i) } else { u64.max_value() }
+  }
+
+  claim two_to(n) - value_of(words, key, n)
+    == two_to(min(n, in_use)) - counter_value(counters, flips, key, min(n, in_use))
+
+  if n > 0 {
+    widening_keeps_room(counters, flips, words, key, in_use, n - 1)
+  }
+}
+
+// So is one with fewer, if it's close enough to overflowing that the others were all 1.
+proof fn low_bits_are_enough(counters: [u64], flips: [Mask], key: Int, in_use: Int, n: Int) {
+  require 0 <= key < 64, 0 <= in_use <= n
+
+  spec room = two_to(n) - counter_value(counters, flips, key, n)
+
+  claim two_to(in_use) <= two_to(n)
+  claim if room <= two_to(in_use) {
+    room == two_to(in_use) - counter_value(counters, flips, key, in_use)
+  }
+
+  if n > in_use { low_bits_are_enough(counters, flips, key, in_use, n - 1) }
+}
+
+proof fn setting_every_bit_fills(
+  words: [u64],
+  counters: [u64],
+  flips: [Mask],
+  full: u64,
+  key: Int,
+  n: Int,
+) {
+  require 0 <= key < 64, 0 <= n <= counters.size
+  require every i in 0..n {
+    counters[i] == (word_at(words, i) | full) ^ flip_at(flips, i)
+  }
+
+  claim counter_value(counters, flips, key, n)
+    == if has_bit(full, key) { two_to(n) - 1 } else { value_of(words, key, n) }
+
+  if n > 0 {
+    setting_every_bit_fills(words, counters, flips, full, key, n - 1)
+  }
+}
