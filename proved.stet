@@ -162,7 +162,7 @@ fn follow_writer<bits>(settle_scans: Int, scans: [u64], key: Int) -> Stroke {
 }
 
 // The rest is about firmware that changes its settings whenever it likes.
-pub type Step = scan(u64) | set_sending(Sending) | set_holdable(u64)
+pub type Step = scan(u64) | set_sending(Sending) | set_holdable(u64) | set_settle_scans(Int)
 
 data Settings { sending: Sending, holdable: u64 }
 
@@ -254,56 +254,88 @@ fn follow_chords<bits>(settle_scans: Int, steps: [Step]) -> Session {
         keyboard.set_holdable(keys)
         settings.holdable = keys
       }
+      :set_settle_scans(asked) => keyboard.set_settle_scans(asked) catch _ {}
     }
   }
 
   Session { history, settings, pending: keyboard.pending_chord() }
 }
 
-// Returns the contacts of each scan, and the keys that were down before the last one and after it.
+// What one key's ordinary counter holds after these scans, each under its own settling time.
+spec fn counter_through(times: [Int], scans: [u64], key: Int) -> Counter {
+  contacts = scans.last() else return Counter { is_down: false, streak: 0 }
+  settle_scans = times.last() else return Counter { is_down: false, streak: 0 }
+  before = counter_through(times[..times.size - 1], scans[..scans.size - 1], key)
+  before.after(has_bit(contacts, key), settle_scans)
+}
+
+data Run {
+  // Each scan's contacts, and the settling time that had last been accepted before it.
+  scans: List<u64>,
+  times: List<Int>,
+  // The keys that were down before the last scan, and at the end.
+  before: u64,
+  after: u64,
+  // The settling time that was last accepted, and what the keyboard says that it is.
+  chosen: Int,
+  read_back: Int,
+}
+
 // Only the claims use `key`.
-fn follow_key_through_changes<bits>(
-  settle_scans: Int,
-  steps: [Step],
-  key: Int,
-) -> (List<u64>, u64, u64) {
+fn follow_key_through_changes<bits>(settle_scans: Int, steps: [Step], key: Int) -> Run {
   require 0 <= key < 64
 
   claim never panics
   claim succeeds == (1 <= settle_scans <= 1 << bits)
+  claim if succeeds { result.read_back == result.chosen }
 
   // No change of setting disturbs the key's counter, lets a glitch through or delays the key.
   claim if succeeds {
-    has_bit(result.2, key) == counter_after(settle_scans, result.0, key).is_down
+    has_bit(result.after, key) == counter_through(result.times, result.scans, key).is_down
   }
 
-  claim if succeeds and has_bit(result.1, key) != has_bit(result.2, key) {
-    stayed(result.0, settle_scans, key, has_bit(result.2, key))
+  claim if succeeds and has_bit(result.before, key) != has_bit(result.after, key) {
+    result.times.last() is some(time)
+      and stayed(result.scans, time, key, has_bit(result.after, key))
   }
 
-  claim if succeeds {
-    not stayed(result.0, settle_scans, key, not has_bit(result.2, key))
+  claim if succeeds and result.times.last() is some(time) {
+    not stayed(result.scans, time, key, not has_bit(result.after, key))
   }
 
-  var keyboard = Keyboard<bits>.new(settle_scans), scans = List<u64>(), before: u64 = 0
+  var keyboard = Keyboard<bits>.new(settle_scans), chosen = settle_scans
+  var scans = List<u64>(), times = List<Int>(), before: u64 = 0
   for step in steps {
-    invariant keyboard.counter(key) == counter_after(settle_scans, scans, key)
-    invariant has_bit(before, key)
-      == counter_after(settle_scans, scans[..max(scans.size - 1, 0)], key).is_down
+    invariant keyboard.settle_scans() == chosen and chosen >= 1
+    invariant times.size == scans.size and every time in times { time >= 1 }
+    invariant keyboard.counter(key) == counter_through(times, scans, key)
+    invariant has_bit(before, key) == was_down_before_last(times, scans, key)
 
     match step {
       :scan(contacts) => {
         before = keyboard.keys_down()
         _ = keyboard.scan(contacts)
         scans.push(contacts)
+        times.push(chosen)
       }
       :set_sending(sending) => keyboard.set_sending(sending)
       :set_holdable(keys) => keyboard.set_holdable(keys)
+      :set_settle_scans(asked) => {
+        keyboard.set_settle_scans(asked) catch _ { continue }
+        chosen = asked
+      }
     }
   }
 
-  proof counter_follows_steady_contact(settle_scans, scans, key)
-  (scans, before, keyboard.keys_down())
+  proof counter_follows_contact_through_changes(times, scans, key)
+  Run {
+    scans,
+    times,
+    before,
+    after: keyboard.keys_down(),
+    chosen,
+    read_back: keyboard.settle_scans(),
+  }
 }
 
 // A generic function is proved for the sizes that it's called with, and this calls each with every

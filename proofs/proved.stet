@@ -49,6 +49,41 @@ proof fn rest_releases_every_key(settle_scans: Int, scans: [u64], keys_down: u64
   }
 }
 
+spec fn was_down_before_last(times: [Int], scans: [u64], key: Int) -> Bool {
+  if times.size == 0 or scans.size == 0 { return false }
+  counter_through(times[..times.size - 1], scans[..scans.size - 1], key).is_down
+}
+
+// A streak is still exactly the last run of scans that differ, when the settling time changes.
+proof fn streak_is_last_run_through_changes(times: [Int], scans: [u64], key: Int) {
+  require 0 <= key < 64, times.size == scans.size
+
+  spec counter = counter_through(times, scans, key)
+
+  claim stayed(scans, counter.streak, key, not counter.is_down)
+  claim counter.streak == scans.size
+    or has_bit(scans[scans.size - counter.streak - 1], key) == counter.is_down
+
+  if scans.size > 0 {
+    streak_is_last_run_through_changes(times[..times.size - 1], scans[..scans.size - 1], key)
+  }
+}
+
+proof fn counter_follows_contact_through_changes(times: [Int], scans: [u64], key: Int) {
+  require 0 <= key < 64, times.size == scans.size, every time in times { time >= 1 }
+
+  spec is_down = counter_through(times, scans, key).is_down
+
+  claim if times.last() is some(time) { not stayed(scans, time, key, not is_down) }
+  claim if was_down_before_last(times, scans, key) != is_down {
+    times.last() is some(time) and stayed(scans, time, key, is_down)
+  }
+
+  if scans.size > 0 {
+    streak_is_last_run_through_changes(times[..times.size - 1], scans[..scans.size - 1], key)
+  }
+}
+
 spec fn is_sound(history: [Seen]) -> Bool {
   seen = history.last() else return true
   before = history[..history.size - 1]
