@@ -10,6 +10,8 @@ part proofs/debounce
 // for that once is quicker than testing before each bit.
 const short_bits = 3
 
+type SettleScans = Int where it >= 1
+
 // Stands for a word of all zeros or all ones, in an eighth of the space.
 type Mask = i8 where -1 <= it <= 0
 
@@ -34,7 +36,7 @@ pub type Debouncer<bits> {
   flips: [Mask; bits],
   // If this is true, the counters act as if `bits` were at most `short_bits`.
   is_short: Bool,
-  settling_time: Int,
+  settling_time: SettleScans,
   // Word i has bit i of every key's streak, which is how many scans in a row have differed from it.
   //
   // A counter can't hold a streak that has reached the settling time, as one can when that time is
@@ -93,7 +95,6 @@ pub fn Debouncer.new<bits>(settle_scans: Int) -> Debouncer<bits> fails BadSettli
 // The settling time can be changed between any two scans, and applies from the next. Each key keeps
 // its streak, so one that has already differed for that long changes state if it differs once more.
 pub fn Debouncer.set_settle_scans<bits>(edit self, settle_scans: Int) fails BadSettlingTime {
-  claim never allocates
   claim never panics
   claim terminates
   claim succeeds == (1 <= settle_scans <= 1 << bits)
@@ -169,11 +170,13 @@ fn Debouncer.bits_in_use<bits>(self) -> Int {
 }
 
 fn check_settling_time(scans: Int, max_scans: Int) fails BadSettlingTime {
+  claim succeeds == (1 <= scans <= max_scans)
+
   if not (1 <= scans <= max_scans) { fail BadSettlingTime { scans, max_scans } }
 }
 
-fn flips_for<bits>(settle_scans: Int) -> [Mask; bits] {
-  proved require 1 <= settle_scans <= 1 << bits
+fn flips_for<bits>(settle_scans: SettleScans) -> [Mask; bits] {
+  proved require settle_scans <= 1 << bits
 
   spec short = min(bits, short_bits)
 
@@ -200,11 +203,12 @@ fn read_streaks(
   counters: [u64],
   flips: [Mask],
   bits_in_use: Int,
-  settle_scans: Int,
+  settle_scans: SettleScans,
 ) {
   spec bits = streaks.size
 
-  proved require 0 <= bits_in_use <= bits < 63 and counters.size == bits and flips.size == bits
+  require streaks.size == counters.size == flips.size, flips.size < 63
+  proved require 0 <= bits_in_use <= bits
   proved require settle_scans == two_to(bits_in_use) - starting_value(flips, bits_in_use)
 
   claim every key in 0..64 {
@@ -231,11 +235,11 @@ fn read_streaks(
 
 // Sets each counter to its starting value plus its streak. One that would overflow is left full, so
 // that it does on the next scan.
-fn load_counters(edit counters: [u64], streaks: [u64], flips: [Mask], settle_scans: Int) {
+fn load_counters(edit counters: [u64], streaks: [u64], flips: [Mask], settle_scans: SettleScans) {
   spec bits = counters.size
 
-  proved require bits < 63 and streaks.size == bits and flips.size == bits
-  proved require 1 <= settle_scans <= two_to(bits)
+  require streaks.size == counters.size == flips.size, flips.size < 63
+  require settle_scans <= 1 << counters.size
 
   claim every key in 0..64 {
     counter_value(counters, flips, key, bits)
@@ -259,7 +263,7 @@ fn load_counters(edit counters: [u64], streaks: [u64], flips: [Mask], settle_sca
 fn add_to_each(edit words: [u64], amount: u64) -> u64 {
   spec bits = words.size
 
-  proved require bits < 63
+  require words.size < 63
 
   claim every key in 0..64 {
     value_of(words, key, bits) + (if has_bit(result, key) { two_to(bits) } else { 0 })

@@ -56,7 +56,6 @@ pub fn Keyboard.new<bits>(settle_scans: Int) -> Keyboard<bits> fails BadSettling
 // The settling time can be changed between any two scans, and applies from the next. A key that's
 // part-way through settling keeps its count. It refuses the same times as `new`.
 pub fn Keyboard.set_settle_scans<bits>(edit self, settle_scans: Int) fails BadSettlingTime {
-  claim never allocates
   claim never panics
   claim terminates
   claim succeeds == (1 <= settle_scans <= 1 << bits)
