@@ -116,9 +116,6 @@ pub fn Debouncer.set_settle_scans<bits>(edit self, settle_scans: Int) fails BadS
   @flips = flips_for<bits>(settle_scans)
   @is_short = settle_scans <= 1 << short_bits
   load_counters(edit @counters, @saved_streaks, @flips, settle_scans)
-  prove every key in 0..64 { @counted(key) == min(@streak(key), settle_scans - 1) } by {
-    low_bits_are_enough(@counters, @flips, key, @bits_in_use(), bits)
-  }
 }
 
 // The settling time that's in force.
@@ -237,6 +234,7 @@ fn read_streaks(
 // that it does on the next scan.
 fn load_counters(edit counters: [u64], streaks: [u64], flips: [Mask], settle_scans: SettleScans) {
   spec bits = counters.size
+  spec short = min(bits, short_bits)
 
   require streaks.size == counters.size == flips.size, flips.size < 63
   require settle_scans <= 1 << counters.size
@@ -244,6 +242,14 @@ fn load_counters(edit counters: [u64], streaks: [u64], flips: [Mask], settle_sca
   claim every key in 0..64 {
     counter_value(counters, flips, key, bits)
       == two_to(bits) - settle_scans + min(value_of(streaks, key, bits), settle_scans - 1)
+  }
+
+  // A short time leaves the same room in the bits that a scan uses.
+  claim every key in 0..64 {
+    room = two_to(bits) - counter_value(counters, flips, key, bits)
+    room > two_to(short) or room == two_to(short) - counter_value(counters, flips, key, short)
+  } by {
+    low_bits_are_enough(counters, flips, key, short, bits)
   }
 
   proof two_to_is_shift(bits)
