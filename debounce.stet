@@ -190,7 +190,6 @@ fn flips_for<bits>(settle_scans: SettleScans) -> [Mask; bits] {
   }
 
   proof starting_value_is_complement(flips, inverted, bits)
-  proof starting_value_is_complement(flips, inverted, short)
   flips
 }
 
@@ -219,7 +218,6 @@ fn read_streaks(
   }
 
   proof two_to_is_shift(bits_in_use)
-  proof two_to_is_shift(bits)
   prove every key in 0..64 {
     two_to(bits) - value_of(streaks, key, bits)
       == two_to(bits_in_use) - counter_value(counters, flips, key, bits_in_use)
@@ -278,9 +276,9 @@ fn add_to_each(edit words: [u64], amount: u64) -> u64 {
 
   var carry: u64 = 0
   for i in 0..words.size {
-    invariant carry == sum_carry(old words, amount, i)
+    // The words that are done hold the low bits of the sums.
     invariant every j in 0..i { words[j] == sum_word(old words, amount, j) }
-    invariant every j in i..bits { words[j] == (old words)[j] }
+    invariant carry == sum_carry(old words, amount, i)
 
     word = words[i]
     if ((amount >> i) & 1) == 1 {

@@ -307,7 +307,6 @@ fn follow_key_through_changes<bits>(settle_scans: Int, steps: [Step], key: Int) 
   var scans = List<u64>(), times = List<Int>(), before: u64 = 0
   for step in steps {
     invariant keyboard.settle_scans() == chosen and chosen >= 1
-    invariant times.size == scans.size and every time in times { time >= 1 }
     invariant keyboard.counter(key) == counter_through(times, scans, key)
     invariant has_bit(before, key) == was_down_before_last(times, scans, key)
 

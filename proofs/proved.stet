@@ -108,11 +108,9 @@ proof fn scan_keeps_history_sound(before: [Seen], seen: Seen) {
 
   claim is_sound(before + [seen])
 
-  spec history = before + [seen]
   spec own = unsent(before)
   spec was_down = down_after(before)
   prove leftovers(before) == (was_down & ~own)
-  prove history[..history.size - 1] == before
   words_keep_the_rules(own, was_down, seen.keys_down, holdable)
   prove does_no_harm(before, seen)
 }
