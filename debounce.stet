@@ -36,6 +36,8 @@ pub type Debouncer<bits> {
   flips: [Mask; bits],
   // If this is true, the counters act as if `bits` were at most `short_bits`.
   is_short: Bool,
+  // Whether `saved_streaks` is up to date. It fits here, in what would be padding.
+  are_streaks_saved: Bool,
   settling_time: SettleScans,
   // Word i has bit i of every key's streak, which is how many scans in a row have differed from it.
   //
@@ -43,7 +45,6 @@ pub type Debouncer<bits> {
   // shortened. So a change saves the streaks here, in case there's another before the next scan.
   // Letting the counters overflow into one more word would be smaller, but scans would be slower.
   saved_streaks: [u64; bits],
-  are_streaks_saved: Bool,
 }
   claim @settling_time == two_to(bits) - starting_value(@flips, bits)
   claim @settling_time == two_to(@bits_in_use()) - starting_value(@flips, @bits_in_use())
@@ -86,9 +87,9 @@ pub fn Debouncer.new<bits>(settle_scans: Int) -> Debouncer<bits> fails BadSettli
     counters: [0; bits],
     flips: flips_for<bits>(settle_scans),
     is_short: settle_scans <= 1 << short_bits,
+    are_streaks_saved: false,
     settling_time: settle_scans,
     saved_streaks: [0; bits],
-    are_streaks_saved: false,
   }
 }
 
