@@ -27,15 +27,42 @@ Scans and chords are `u64`s with a bit for each key, in which 1 means closed. If
 | `scan(contacts)` | Takes one scan. If that ends a stroke, it returns the chord. |
 | `keys_down()` | The keys that are down now, after debouncing. |
 | `pending_chord()` | What would come out if the next scan ended the stroke, or 0 between strokes. |
+| `set_settle_scans(settle_scans)`, `settle_scans()` | Change or read the settling time. A change fails just as `new` would, and then changes nothing. |
 | `set_sending(sending)`, `sending()` | Choose or read when a chord is sent: `:all_up` or `:first_up`. |
 | `set_holdable(keys)`, `holdable()` | Choose or read the keys that can be held from one first-up chord into the next. |
 
 A key changes state on the `settle_scans`th scan in a row that differs from it. Five scans that are 1 ms apart span 4 ms, so that setting ignores any glitch of less than 4 ms.
 
 Three more modules can be imported by themselves:
-- `steno/debounce` has the `Debouncer`, for any contacts, whether or not they make chords.
+- `steno/debounce` has the `Debouncer`, for any contacts, whether or not they make chords. It has the same `set_settle_scans` and `settle_scans`.
 - `steno/chords` has the `Gatherer`, for keys that are already clean. It has the same `set_sending` and `set_holdable`. Give its `add` every scan, since after a change to first-up a stroke can end with no key moving.
 - `steno/stenotype` has the simulated machine. Its `Timing` says how far apart the fingers land, and how long contacts chatter and glitch. It can `strike` one chord, or `roll` a passage.
+
+## Changing the settling time
+The settling time can be changed between any two scans, even in the middle of a stroke. This program prints a refusal, then `3`, and then the chord `11`:
+
+```stet
+import keys/steno { Keyboard }
+
+fn main() {
+  // Choose `bits` for the longest time that you'll ever want.
+  var keyboard = Keyboard<3>.new(settle_scans: 2)
+  for _ in 0..2 { _ = keyboard.scan(0b11) }
+
+  for asked in [3, 9] {
+    keyboard.set_settle_scans(asked) catch refusal { Console.print("{refusal}") }
+  }
+
+  Console.print("{keyboard.settle_scans()}")
+  for _ in 0..3 {
+    if keyboard.scan(0) is some(chord) { Console.print(chord.to_radix(2)) }
+  }
+}
+```
+
+The new time applies to every key, from the next scan. The change itself sends no chord, and leaves the keys that are down, the open stroke, the leftovers and the other settings as they are.
+
+A key that's part-way through settling keeps its count. If that has already reached the new time, the key changes state on the next scan, unless its contact has gone back. The count is of scans, so it isn't scaled when your scan rate changes.
 
 ## All-up or first-up
 A stroke begins with a press, and its *own keys* are those pressed during it. A key that's still down after its chord was sent is a *leftover*, until it comes up.
@@ -114,8 +141,8 @@ That replays a billion scans of fast typing, one to a call:
 
 | Scans a millisecond | Settling time | `bits` | All-up | First-up | Size of the `Keyboard` |
 |-|-|-|-|-|-|
-| 1 | 5 scans | 3 | 1.4 s | 1.4 s | 96 bytes |
-| 8 | 40 scans | 6 | 1.2 s | 1.2 s | 120 bytes |
+| 1 | 5 scans | 3 | 1.4 s | 1.4 s | 128 bytes |
+| 8 | 40 scans | 6 | 1.2 s | 1.2 s | 176 bytes |
 
 Those are the medians of 25 runs. In the same runs, the version that had only all-up was about 4% quicker, which is 0.05 ns a scan. Where a caller's loop lands in memory can matter more. Some builds of an all-up program took about 0.3 ns a scan longer than others with the same loop.
 
@@ -129,16 +156,21 @@ Scans don't all take the same time. One in which every contact agrees with its k
 | Noise on every contact | 0.2 s | 0.3 s | 0.45 s | 0.5 s |
 | Noise on one contact, which defeats branch prediction | 0.7 s | 0.7 s | 0.75 s | 0.75 s |
 
+A change of settling time doesn't slow the scans that follow it. The change itself takes about 20 ns with 3 bits, 25 ns with 6 and 350 ns with 62:
+
+    stet build bench/changing.stet -o tmp/changing && tmp/changing
+
 ## What's proved
-These hold for any scans, any settling time and any changes of sending or holdable keys, at every width of counter from 0 to 62 bits:
+These hold for any scans, and any changes of settling time, sending or holdable keys, at every width of counter from 0 to 62 bits:
 - Each key behaves as if it had an ordinary counter of its own, scan for scan (debounce.stet, steno.stet, proved.stet).
-- A key changes state only if its contact has read the new way for the whole settling time, so a shorter glitch never registers. If it has read one way for that long, the key is in that state (proved.stet).
+- A key changes state only if its contact has read the new way for the whole settling time, so a shorter glitch never registers. If it has read one way for that long, the key is in that state. Each scan is judged by the time in force for it (proved.stet).
 - A chord comes out on the scan that ends its stroke, and on no other, with exactly the keys that the table under "All-up or first-up" gives. The pending chord is always what would come out. Both depend only on the settings and the debounced keys, so a glitch never ends a stroke or joins a chord (proved.stet).
 - Each press is among the own keys of the next chord, and of no other. No chord is made only of leftovers, and no press is still waiting once all keys are up (proved.stet).
 - A key is in a later chord without a new press only if it's holdable, and stayed down until just before the scan that sent it (proved.stet).
 - On a keyboard whose settings are never changed, a key is in a chord exactly when, at some scan since the previous chord, its contact had been closed for the whole settling time. No chord is empty, and none is held back once every contact has been open for that long (proved.stet).
-- A scan never panics or loops forever, and nor does making a keyboard.
-- A settling time is refused exactly when it's less than 1 or too long for the counters. The refusal holds that time and the longest that's allowed (debounce.stet, steno.stet).
+- A scan never panics or loops forever, and nor does making a keyboard or changing its settling time.
+- A settling time, whether for a new keyboard or for a change, is refused exactly when it's less than 1 or too long for the counters. The refusal holds that time and the longest that's allowed (debounce.stet, steno.stet).
+- A refused time changes nothing, and the time read back is always the last one accepted. An accepted time leaves each key's state and count, the stroke, the pending chord and the other settings as they were (debounce.stet, steno.stet, proved.stet).
 
 A `Gatherer` by itself is proved to follow the same rules for sending, one call at a time (chords.stet).
 
@@ -147,11 +179,11 @@ The compiler also checks, at each of those widths, that a scan never allocates.
 The proofs stop at this package's calls. They say nothing about how firmware reads its contacts, or how evenly its scans are spaced. The check on allocating is of this package's own native build, and not of an importer's program or of JavaScript. To check a native program of yours, put `claim never allocates` on the function that scans. `bits` of more than 62 is a caller's mistake, and not a `BadSettlingTime`: `stet prove` and `stet release` refuse the caller's program, and any other build panics in `new`.
 
 ## What's only tested
-- The simulator: that its chatter and glitches fill the ranges in its `Timing`, that its contacts don't move in step, that rolled strokes overlap, that a seed's strokes stay the same, and the promises that each stroke makes exactly its chord and that first-up gives back a rolled passage. test/hundred_million.stet and test/hundred_million_rolled.stet each check every chord in a hundred million simulated scans.
+- The simulator: that its chatter and glitches fill the ranges in its `Timing`, that its contacts don't move in step, that rolled strokes overlap, that a seed's strokes stay the same, and the promises that each stroke makes exactly its chord and that first-up gives back a rolled passage. test/hundred_million.stet and test/hundred_million_rolled.stet each check every chord in a hundred million simulated scans, and test/hundred_million_changing.stet does so while the settling time changes.
 - Speed. test/worst_case_speed.stet fails if a hundred million noisy scans take more than 10 s of CPU time with 3 bits, or 40 s with 62, under either way of sending. That's about ten times what they take, or more, so only the benchmarks would show a smaller slowdown.
 - That an importer's release refuses counters that are too wide (test/too_wide.sh).
 - The wording of a refusal, and the demo.
 
-The tests also compare keys at every width, and chords at 3 and 6 bits, with the sixty-four plain counters in plain.tests. They compare both ways of sending with a plain version there too, while the settings change. The longest settling time that they count out is 1,100,000 scans, so longer ones rest on the proofs alone.
+The tests also compare keys at every width, and chords at 3 and 6 bits, with the sixty-four plain counters in plain.tests. They compare keys at every width while the settling time changes too, and both ways of sending with a plain version there while all of the settings change. The longest settling time that they count out is 1,100,000 scans, so longer ones rest on the proofs alone.
 
 The package hasn't been tried on a real keyboard.
