@@ -156,7 +156,7 @@ Scans don't all take the same time. One in which every contact agrees with its k
 | Noise on every contact | 0.2 s | 0.3 s | 0.45 s | 0.5 s |
 | Noise on one contact, which defeats branch prediction | 0.7 s | 0.7 s | 0.75 s | 0.75 s |
 
-A change of settling time doesn't slow the scans that follow it. The change itself takes about 20 ns with 3 bits, 25 ns with 6 and 350 ns with 62:
+To allow changes of settling time, a scan that uses the counters stores one more byte, which is too little to time. A change itself takes about 20 ns with 3 bits, 25 ns with 6 and 350 ns with 62:
 
     stet build bench/changing.stet -o tmp/changing && tmp/changing
 
