@@ -161,20 +161,31 @@ To allow changes of settling time, a scan that uses the counters stores one more
     stet build bench/changing.stet -o tmp/changing && tmp/changing
 
 ## What's proved
-These hold for any scans, and any changes of settling time, sending or holdable keys, at every width of counter from 0 to 62 bits:
-- Each key behaves as if it had an ordinary counter of its own, scan for scan (debounce.stet, steno.stet, proved.stet).
-- A key changes state only if its contact has read the new way for the whole settling time, so a shorter glitch never registers. If it has read one way for that long, the key is in that state. Each scan is judged by the time in force for it (proved.stet).
-- A chord comes out on the scan that ends its stroke, and on no other, with exactly the keys that the table under "All-up or first-up" gives. The pending chord is always what would come out. Both depend only on the settings and the debounced keys, so a glitch never ends a stroke or joins a chord (proved.stet).
-- Each press is among the own keys of the next chord, and of no other. No chord is made only of leftovers, and no press is still waiting once all keys are up (proved.stet).
-- A key is in a later chord without a new press only if it's holdable, and stayed down until just before the scan that sent it (proved.stet).
-- On a keyboard whose settings are never changed, a key is in a chord exactly when, at some scan since the previous chord, its contact had been closed for the whole settling time. No chord is empty, and none is held back once every contact has been open for that long (proved.stet).
-- A scan never panics or loops forever, and nor does making a keyboard or changing its settling time.
-- A settling time, whether for a new keyboard or for a change, is refused exactly when it's less than 1 or too long for the counters. The refusal holds that time and the longest that's allowed (debounce.stet, steno.stet).
-- A refused time changes nothing, and the time read back is always the last one accepted. An accepted time leaves each key's state and count, the stroke, the pending chord and the other settings as they were (debounce.stet, steno.stet, proved.stet).
+These hold for a `Keyboard` with counters of any width from 0 to 62 bits, whatever the scans, and however its settings are changed between them. The claims are in proved.stet, steno.stet and debounce.stet.
 
-A `Gatherer` by itself is proved to follow the same rules for sending, one call at a time (chords.stet).
+Keys:
+- Each key behaves as if it had an ordinary counter of its own, scan for scan.
+- A glitch never registers: a key changes state only if its contact has read the new way for the whole settling time. That's the time in force for the scan, counted in scans.
+- A steady contact always registers: once it has read one way for that long, the key is in that state.
 
-The compiler also checks, at each of those widths, that a scan never allocates.
+Chords:
+- A chord comes out on the scan that ends its stroke, and on no other. It has exactly the keys that the table under "All-up or first-up" gives.
+- The pending chord is always what would come out if the next scan ended the stroke.
+- Each press goes into the next chord, and every chord has at least one new press. No press is still waiting once all keys are up.
+- A key is in a later chord without a new press only if it's holdable, and was held down until just before that chord's scan.
+
+Settling times:
+- A time is refused exactly when it's less than 1 or too long for the counters, whether for a new keyboard or for a change. The refusal holds that time and the longest that's allowed.
+- A refused time changes nothing, and the time read back is always the last one accepted.
+- An accepted time leaves each key's state and count, the stroke, the pending chord and the other settings as they were.
+
+A scan never panics or loops forever, and nor does making a keyboard or changing its settling time. The compiler also checks, at each width, that a scan never allocates.
+
+One more rule is proved just for a keyboard that keeps the settings it was made with, and so is all-up. A key is in a chord exactly when, at some scan since the previous chord, its contact had been closed for the whole settling time. No chord is held back once every contact has been open for that long.
+
+By themselves, a `Debouncer` and a `Gatherer` are proved to follow the same rules for counting and for sending, one call at a time (debounce.stet, chords.stet).
+
+The rules for chords are about keys after debouncing, and don't promise that a glitch leaves the chords unchanged. A glitch never presses or releases a key, but it restarts the count of one that's settling, and so delays it. That can lose a very short tap, merge two strokes that nearly touch, or split one whose keys barely overlap.
 
 The proofs stop at this package's calls. They say nothing about how firmware reads its contacts, or how evenly its scans are spaced. The check on allocating is of this package's own native build, and not of an importer's program or of JavaScript. To check a native program of yours, put `claim never allocates` on the function that scans. `bits` of more than 62 is a caller's mistake, and not a `BadSettlingTime`: `stet prove` and `stet release` refuse the caller's program, and any other build panics in `new`.
 
