@@ -61,7 +61,7 @@ pub inline fn Gatherer.add(edit self, keys_down: u64) -> u64? {
   // Other shapes of this compile to a slower all-up scan, so run the benchmarks if you change it.
   var chord: u64 = 0
   if @sending == :first_up {
-    if (@own & ~keys_down) != 0 { (chord, @own) = (@pending, 0) }
+    if ends_first_up_stroke(@own, keys_down) { (chord, @own) = (@pending, 0) }
     @own |= pressed
     @pending = with_held_keys(@sending, @own, keys_down & @holdable)
   } else if keys_down != 0 {
@@ -75,6 +75,16 @@ pub inline fn Gatherer.add(edit self, keys_down: u64) -> u64? {
 
   if chord == 0 { none } else { some(chord) }
 }
+
+// Whether the next call of `add` would end the stroke even if no key moved, as it can after a
+// change to first-up.
+internal fn Gatherer.is_due(self) -> Bool {
+  claim result == ends_stroke(@sending, @own, @down)
+
+  @sending == :first_up and ends_first_up_stroke(@own, @down)
+}
+
+inline fn ends_first_up_stroke(own: u64, keys_down: u64) -> Bool { (own & ~keys_down) != 0 }
 
 inline fn with_held_keys(sending: Sending, own: u64, held: u64) -> u64 {
   if sending == :first_up and own != 0 { own | held } else { own }

@@ -16,7 +16,7 @@ pub type Sending = chords.Sending
 pub type Keyboard<bits> {
   debouncer: Debouncer<bits>,
   gatherer: Gatherer,
-  // Whether the stroke would end even if no key moved, as it can after a change to first-up.
+  // This keeps the answer of `Gatherer.is_due`, so that a quiet scan needn't work it out.
   is_due: Bool,
 }
   // The gatherer has already seen the keys that are down, so a quiet scan can skip it unless a
@@ -80,7 +80,7 @@ pub fn Keyboard.set_sending<bits>(edit self, sending: Sending) {
   claim @has_same_keys_as(old self)
 
   @gatherer.set_sending(sending)
-  @is_due = sending == :first_up and (@gatherer.own & ~@gatherer.down) != 0
+  @is_due = @gatherer.is_due()
 }
 
 // Under first-up, a holdable key that stays down after its chord is in the following chords too.
