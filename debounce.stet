@@ -4,18 +4,8 @@
 
 pub module
 
+part streaks
 part proofs/debounce
-
-// A settling time that fits in this many bits leaves the rest of a wider counter unused. Testing
-// for that once is quicker than testing before each bit.
-const short_bits = 3
-
-type SettleScans = Int where it >= 1
-
-// Stands for a word of all zeros or all ones, in an eighth of the space.
-type Mask = i8 where -1 <= it <= 0
-
-inline fn widened(mask: Mask) -> u64 { u64.wrap(Int(mask)) }
 
 // Each key has a counter of `bits` bits, which allows a settling time of up to 2^bits scans.
 //
@@ -50,12 +40,45 @@ pub type Debouncer<bits> {
   claim @settling_time == two_to(@bits_in_use()) - starting_value(@flips, @bits_in_use())
   claim every key in 0..64 { 0 <= @counted(key) == min(@streak(key), @settling_time - 1) }
 
-pub data BadSettlingTime { scans: Int, max_scans: Int }
+// Takes one scan of the contacts, and returns the keys that are now accepted as down.
+pub inline fn Debouncer.scan<bits>(edit self, contacts: u64) -> u64 {
+  claim never allocates
+  claim never panics
+  claim terminates
+  claim result == @accepted and @settle_scans() == (old self).settle_scans()
 
-BadSettlingTime is Shown {
-  fn text(self) -> Text {
-    "the settling time is {@scans} scans, but these counters allow 1 to {@max_scans}"
+  // Each key does what an ordinary counter of its own would.
+  claim every key in 0..64 {
+    @counter(key) == (old self).counter(key).after(has_bit(contacts, key), @settle_scans())
   }
+
+  changed = contacts ^ replace(edit @last_contacts, contacts)
+
+  // Most scans of a real keyboard end here.
+  if contacts == @accepted { return @accepted }
+
+  // Resets the counters of the contacts that changed, and adds one to every counter. Nothing here
+  // depends on which keys settled in the last scan, so the processor can overlap the two.
+  var carry = u64.max_value()
+  for i in 0..bits {
+    invariant i <= @bits_in_use() and carry == carry_into(old @counters, @flips, changed, i)
+
+    if i == short_bits and @is_short { break }
+    stored = @counters[i] | changed
+    next_carry = carry & (stored ^ widened(@flips[i]))
+    @counters[i] = stored ^ carry
+    carry = next_carry
+  }
+
+  @are_streaks_saved = false
+  @accepted ^= (contacts ^ @accepted) & carry
+  prove every key in 0..64 {
+    @counter(key) == (old self).counter(key).after(has_bit(contacts, key), @settle_scans())
+  } by {
+    one_counter_advances(old @counters, @counters, @flips, changed, key, @bits_in_use())
+  }
+
+  @accepted
 }
 
 // Starts with every key up. A key changes state once `settle_scans` scans in a row have differed
@@ -122,46 +145,24 @@ pub fn Debouncer.set_settle_scans<bits>(edit self, settle_scans: Int) fails BadS
 // The settling time that's in force.
 pub fn Debouncer.settle_scans<bits>(self) -> Int { @settling_time }
 
-// Takes one scan of the contacts, and returns the keys that are now accepted as down.
-pub inline fn Debouncer.scan<bits>(edit self, contacts: u64) -> u64 {
-  claim never allocates
-  claim never panics
-  claim terminates
-  claim result == @accepted and @settle_scans() == (old self).settle_scans()
+pub data BadSettlingTime { scans: Int, max_scans: Int }
 
-  // Each key does what an ordinary counter of its own would.
-  claim every key in 0..64 {
-    @counter(key) == (old self).counter(key).after(has_bit(contacts, key), @settle_scans())
+BadSettlingTime is Shown {
+  fn text(self) -> Text {
+    "the settling time is {@scans} scans, but these counters allow 1 to {@max_scans}"
   }
-
-  changed = contacts ^ replace(edit @last_contacts, contacts)
-
-  // Most scans of a real keyboard end here.
-  if contacts == @accepted { return @accepted }
-
-  // Resets the counters of the contacts that changed, and adds one to every counter. Nothing here
-  // depends on which keys settled in the last scan, so the processor can overlap the two.
-  var carry = u64.max_value()
-  for i in 0..bits {
-    invariant i <= @bits_in_use() and carry == carry_into(old @counters, @flips, changed, i)
-
-    if i == short_bits and @is_short { break }
-    stored = @counters[i] | changed
-    next_carry = carry & (stored ^ widened(@flips[i]))
-    @counters[i] = stored ^ carry
-    carry = next_carry
-  }
-
-  @are_streaks_saved = false
-  @accepted ^= (contacts ^ @accepted) & carry
-  prove every key in 0..64 {
-    @counter(key) == (old self).counter(key).after(has_bit(contacts, key), @settle_scans())
-  } by {
-    one_counter_advances(old @counters, @counters, @flips, changed, key, @bits_in_use())
-  }
-
-  @accepted
 }
+
+// A settling time that fits in this many bits leaves the rest of a wider counter unused. Testing
+// for that once is quicker than testing before each bit.
+const short_bits = 3
+
+type SettleScans = Int where it >= 1
+
+// Stands for a word of all zeros or all ones, in an eighth of the space.
+type Mask = i8 where -1 <= it <= 0
+
+inline fn widened(mask: Mask) -> u64 { u64.wrap(Int(mask)) }
 
 fn Debouncer.bits_in_use<bits>(self) -> Int {
   if @is_short { min(bits, short_bits) } else { bits }
@@ -192,111 +193,6 @@ fn flips_for<bits>(settle_scans: SettleScans) -> [Mask; bits] {
 
   proof starting_value_is_complement(flips, inverted, bits)
   flips
-}
-
-// A counter starts `settle_scans` short of overflowing, so adding that leaves just the streak.
-fn read_streaks(
-  edit streaks: [u64],
-  counters: [u64],
-  flips: [Mask],
-  bits_in_use: Int,
-  settle_scans: SettleScans,
-) {
-  spec bits = streaks.size
-
-  require streaks.size == counters.size == flips.size, flips.size < 63
-  proved require 0 <= bits_in_use <= bits
-  proved require settle_scans == two_to(bits_in_use) - starting_value(flips, bits_in_use)
-
-  claim every key in 0..64 {
-    streak = counter_value(counters, flips, key, bits_in_use) - starting_value(flips, bits_in_use)
-    streak < 0 or value_of(streaks, key, bits) == streak
-  }
-
-  for i in 0..streaks.size {
-    // A bit that isn't in use would always have been 1.
-    streaks[i] = if i < bits_in_use { counters[i] ^ widened(flips[i]) } else { u64.max_value() }
-  }
-
-  proof two_to_is_shift(bits_in_use)
-  prove every key in 0..64 {
-    two_to(bits) - value_of(streaks, key, bits)
-      == two_to(bits_in_use) - counter_value(counters, flips, key, bits_in_use)
-  } by {
-    widening_keeps_room(counters, flips, streaks, key, bits_in_use, bits)
-  }
-
-  _ = add_to_each(edit streaks, u64(settle_scans))
-}
-
-// Sets each counter to its starting value plus its streak. One that would overflow is left full, so
-// that it does on the next scan.
-fn load_counters(edit counters: [u64], streaks: [u64], flips: [Mask], settle_scans: SettleScans) {
-  spec bits = counters.size
-  spec short = min(bits, short_bits)
-
-  require streaks.size == counters.size == flips.size, flips.size < 63
-  require settle_scans <= 1 << counters.size
-
-  claim every key in 0..64 {
-    counter_value(counters, flips, key, bits)
-      == two_to(bits) - settle_scans + min(value_of(streaks, key, bits), settle_scans - 1)
-  }
-
-  // A short time leaves the same room in the bits that a scan uses.
-  claim every key in 0..64 {
-    room = two_to(bits) - counter_value(counters, flips, key, bits)
-    room > two_to(short) or room == two_to(short) - counter_value(counters, flips, key, short)
-  } by {
-    low_bits_are_enough(counters, flips, key, short, bits)
-  }
-
-  proof two_to_is_shift(bits)
-  counters.copy_from(streaks)
-  overflowed = add_to_each(edit counters, u64((1 << counters.size) - settle_scans))
-  spec sums = counters
-  for i in 0..counters.size { counters[i] = (counters[i] | overflowed) ^ widened(flips[i]) }
-  prove every key in 0..64 {
-    counter_value(counters, flips, key, bits)
-      == if has_bit(overflowed, key) { two_to(bits) - 1 } else { value_of(sums, key, bits) }
-  } by {
-    setting_every_bit_fills(sums, counters, flips, overflowed, key, bits)
-  }
-}
-
-// Adds `amount` to sixty-four numbers that are stored vertically, and returns those that overflow.
-fn add_to_each(edit words: [u64], amount: u64) -> u64 {
-  spec bits = words.size
-
-  require words.size < 63
-
-  claim every key in 0..64 {
-    value_of(words, key, bits) + (if has_bit(result, key) { two_to(bits) } else { 0 })
-      == value_of(old words, key, bits) + Int(amount) % (1 << bits)
-  }
-
-  var carry: u64 = 0
-  for i in 0..words.size {
-    // The words that are done hold the low bits of the sums.
-    invariant every j in 0..i { words[j] == sum_word(old words, amount, j) }
-    invariant carry == sum_carry(old words, amount, i)
-
-    word = words[i]
-    if ((amount >> i) & 1) == 1 {
-      (words[i], carry) = (~word ^ carry, word | carry)
-    } else {
-      (words[i], carry) = (word ^ carry, word & carry)
-    }
-  }
-
-  prove every key in 0..64 {
-    value_of(words, key, bits) + (if has_bit(carry, key) { two_to(bits) } else { 0 })
-      == value_of(old words, key, bits) + Int(amount) % (1 << bits)
-  } by {
-    one_number_adds(old words, words, amount, key, bits)
-  }
-
-  carry
 }
 
 // The claims above are written in terms of these definitions, which are never compiled.
