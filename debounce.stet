@@ -16,16 +16,14 @@ pub type Debouncer<bits> {
   // The keys that are down, after debouncing.
   pub readonly accepted: u64,
   last_contacts: u64,
-  // Word i has bit i of every key's counter, XORed with `flips`. That way setting a key's bits
-  // resets its counter, which takes one operation a word where reloading it would take three.
+  // Word i has bit i of every key's counter, XORed with the preset's `flips`. That way setting a
+  // key's bits resets its counter, which takes one operation a word where reloading it would take
+  // three.
   //
   // A counter only means something while its key differs. The others hold whatever they like, and
   // are reset when their contacts next change.
   counters: [u64; bits],
-  // Mask i is all ones if bit i of a counter's starting value is 0, and otherwise all zeros.
-  flips: [Mask; bits],
-  // If this is true, the counters act as if `bits` were at most `short_bits`.
-  is_short: Bool,
+  preset: Preset<bits>,
   // Whether `saved_streaks` is up to date. It fits here, in what would be padding.
   are_streaks_saved: Bool,
   settling_time: SettleScans,
@@ -36,8 +34,9 @@ pub type Debouncer<bits> {
   // Letting the counters overflow into one more word would be smaller, but scans would be slower.
   saved_streaks: [u64; bits],
 }
-  claim @settling_time == two_to(bits) - starting_value(@flips, bits)
-  claim @settling_time == two_to(@bits_in_use()) - starting_value(@flips, @bits_in_use())
+  claim @settling_time == two_to(bits) - starting_value(@preset.flips, bits)
+  claim @settling_time
+    == two_to(@preset.bits_in_use()) - starting_value(@preset.flips, @preset.bits_in_use())
   claim every key in 0..64 { 0 <= @counted(key) == min(@streak(key), @settling_time - 1) }
 
 // Takes one scan of the contacts, and returns the keys that are now accepted as down.
@@ -61,11 +60,12 @@ pub inline fn Debouncer.scan<bits>(edit self, contacts: u64) -> u64 {
   // depends on which keys settled in the last scan, so the processor can overlap the two.
   var carry = u64.max_value()
   for i in 0..bits {
-    invariant i <= @bits_in_use() and carry == carry_into(old @counters, @flips, changed, i)
+    invariant i <= @preset.bits_in_use()
+      and carry == carry_into(old @counters, @preset.flips, changed, i)
 
-    if i == short_bits and @is_short { break }
+    if i == short_bits and @preset.is_short { break }
     stored = @counters[i] | changed
-    next_carry = carry & (stored ^ widened(@flips[i]))
+    next_carry = carry & (stored ^ widened(@preset.flips[i]))
     @counters[i] = stored ^ carry
     carry = next_carry
   }
@@ -75,7 +75,14 @@ pub inline fn Debouncer.scan<bits>(edit self, contacts: u64) -> u64 {
   prove every key in 0..64 {
     @counter(key) == (old self).counter(key).after(has_bit(contacts, key), @settle_scans())
   } by {
-    one_counter_advances(old @counters, @counters, @flips, changed, key, @bits_in_use())
+    one_counter_advances(
+      old @counters,
+      @counters,
+      @preset.flips,
+      changed,
+      key,
+      @preset.bits_in_use(),
+    )
   }
 
   @accepted
@@ -108,8 +115,7 @@ pub fn Debouncer.new<bits>(settle_scans: Int) -> Debouncer<bits> fails BadSettli
     accepted: 0,
     last_contacts: 0,
     counters: [0; bits],
-    flips: flips_for<bits>(settle_scans),
-    is_short: settle_scans <= 1 << short_bits,
+    preset: Preset<bits>.new(settle_scans),
     are_streaks_saved: false,
     settling_time: settle_scans,
     saved_streaks: [0; bits],
@@ -132,14 +138,19 @@ pub fn Debouncer.set_settle_scans<bits>(edit self, settle_scans: Int) fails BadS
 
   check_settling_time(settle_scans, max_scans: 1 << bits)
   if not @are_streaks_saved {
-    read_streaks(edit @saved_streaks, @counters, @flips, @bits_in_use(), @settling_time)
+    read_streaks(
+      edit @saved_streaks,
+      @counters,
+      @preset.flips,
+      @preset.bits_in_use(),
+      @settling_time,
+    )
     @are_streaks_saved = true
   }
 
   @settling_time = settle_scans
-  @flips = flips_for<bits>(settle_scans)
-  @is_short = settle_scans <= 1 << short_bits
-  load_counters(edit @counters, @saved_streaks, @flips, settle_scans)
+  @preset = Preset<bits>.new(settle_scans)
+  load_counters(edit @counters, @saved_streaks, @preset.flips, settle_scans)
 }
 
 // The settling time that's in force.
@@ -153,36 +164,32 @@ BadSettlingTime is Shown {
   }
 }
 
-// A settling time that fits in this many bits leaves the rest of a wider counter unused. Testing
-// for that once is quicker than testing before each bit.
-const short_bits = 3
-
-type SettleScans = Int where it >= 1
-
-// Stands for a word of all zeros or all ones, in an eighth of the space.
-type Mask = i8 where -1 <= it <= 0
-
-inline fn widened(mask: Mask) -> u64 { u64.wrap(Int(mask)) }
-
-fn Debouncer.bits_in_use<bits>(self) -> Int {
-  if @is_short { min(bits, short_bits) } else { bits }
-}
-
 fn check_settling_time(scans: Int, max_scans: Int) fails BadSettlingTime {
   claim succeeds == (1 <= scans <= max_scans)
 
   if not (1 <= scans <= max_scans) { fail BadSettlingTime { scans, max_scans } }
 }
 
-fn flips_for<bits>(settle_scans: SettleScans) -> [Mask; bits] {
+type SettleScans = Int where it >= 1
+
+// Where the counters start under one settling time, in the form that a scan uses.
+type Preset<bits> {
+  // Mask i is all ones if bit i of a counter's starting value is 0, and otherwise all zeros.
+  flips: [Mask; bits],
+  // If this is true, the counters act as if `bits` were at most `short_bits`.
+  is_short: Bool,
+}
+
+// A settling time that fits in this many bits leaves the rest of a wider counter unused. Testing
+// for that once is quicker than testing before each bit.
+const short_bits = 3
+
+fn Preset.new<bits>(settle_scans: SettleScans) -> Preset<bits> {
   proved require settle_scans <= 1 << bits
 
-  spec short = min(bits, short_bits)
-
-  claim settle_scans == two_to(bits) - starting_value(result, bits)
-  claim if settle_scans <= 1 << short_bits {
-    settle_scans == two_to(short) - starting_value(result, short)
-  }
+  claim settle_scans == two_to(bits) - starting_value(result.flips, bits)
+  claim settle_scans
+    == two_to(result.bits_in_use()) - starting_value(result.flips, result.bits_in_use())
 
   // These are the starting value's bits, inverted.
   inverted = u64(settle_scans - 1)
@@ -192,8 +199,17 @@ fn flips_for<bits>(settle_scans: SettleScans) -> [Mask; bits] {
   }
 
   proof starting_value_is_complement(flips, inverted, bits)
-  flips
+  Preset { flips, is_short: settle_scans <= 1 << short_bits }
 }
+
+fn Preset.bits_in_use<bits>(self) -> Int {
+  if @is_short { min(bits, short_bits) } else { bits }
+}
+
+// Stands for a word of all zeros or all ones, in an eighth of the space.
+type Mask = i8 where -1 <= it <= 0
+
+inline fn widened(mask: Mask) -> u64 { u64.wrap(Int(mask)) }
 
 // The claims above are written in terms of these definitions, which are never compiled.
 
@@ -221,5 +237,6 @@ spec fn Debouncer.streak<bits>(self, key: Int) -> Int {
 // As much of a key's streak as its counter holds.
 spec fn Debouncer.counted<bits>(self, key: Int) -> Int {
   if has_bit(@last_contacts, key) == has_bit(@accepted, key) { return 0 }
-  counter_value(@counters, @flips, key, @bits_in_use()) - starting_value(@flips, @bits_in_use())
+  in_use = @preset.bits_in_use()
+  counter_value(@counters, @preset.flips, key, in_use) - starting_value(@preset.flips, in_use)
 }
