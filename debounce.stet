@@ -7,6 +7,9 @@ pub module
 part streaks
 part proofs/debounce
 
+// The widest counters that are allowed, since the longest settling time has to fit in an Int.
+internal const max_bits = 62
+
 // Each key has a counter of `bits` bits, which allows a settling time of up to 2^bits scans.
 //
 // A counter starts at 2^bits - settle_scans, and goes up by one on each scan that differs from the
@@ -16,9 +19,8 @@ pub type Debouncer<bits> {
   // The keys that are down, after debouncing.
   pub readonly accepted: u64,
   last_contacts: u64,
-  // Word i has bit i of every key's counter, XORed with the preset's `flips`. That way setting a
-  // key's bits resets its counter, which takes one operation a word where reloading it would take
-  // three.
+  // Word i has bit i of every key's counter, XORed with `preset.flips`. Setting a key's bits then
+  // resets its counter, which takes one operation a word where reloading it would take three.
   //
   // A counter only means something while its key differs. The others hold whatever they like, and
   // are reset when their contacts next change.
@@ -26,7 +28,7 @@ pub type Debouncer<bits> {
   preset: Preset<bits>,
   // Whether `saved_streaks` is up to date. It fits here, in what would be padding.
   are_streaks_saved: Bool,
-  settling_time: SettleScans,
+  settle_scans: SettleScans,
   // Word i has bit i of every key's streak, which is how many scans in a row have differed from it.
   //
   // A counter can't hold a streak that has reached the settling time, as one can when that time is
@@ -34,10 +36,12 @@ pub type Debouncer<bits> {
   // Letting the counters overflow into one more word would be smaller, but scans would be slower.
   saved_streaks: [u64; bits],
 }
-  claim @settling_time == two_to(bits) - starting_value(@preset.flips, bits)
-  claim @settling_time
+  claim @settle_scans == two_to(bits) - starting_value(@preset.flips, bits)
+  claim @settle_scans
     == two_to(@preset.bits_in_use()) - starting_value(@preset.flips, @preset.bits_in_use())
-  claim every key in 0..64 { 0 <= @counted(key) == min(@streak(key), @settling_time - 1) }
+  claim every key in 0..64 {
+    0 <= @streak_in_counter(key) == min(@streak(key), @settle_scans - 1)
+  }
 
 // Takes one scan of the contacts, and returns the keys that are now accepted as down.
 pub inline fn Debouncer.scan<bits>(edit self, contacts: u64) -> u64 {
@@ -91,9 +95,9 @@ pub inline fn Debouncer.scan<bits>(edit self, contacts: u64) -> u64 {
 // Starts with every key up. A key changes state once `settle_scans` scans in a row have differed
 // from it, so 1 turns debouncing off.
 pub fn Debouncer.new<bits>(settle_scans: Int) -> Debouncer<bits> fails BadSettlingTime {
-  // The longest settling time has to fit in an Int. The second line stops an importer's release.
-  require bits < 63
-  proved require bits < 63
+  // The second line stops an importer's release.
+  require bits <= max_bits
+  proved require bits <= max_bits
 
   claim never panics
   claim terminates
@@ -110,14 +114,14 @@ pub fn Debouncer.new<bits>(settle_scans: Int) -> Debouncer<bits> fails BadSettli
     every key in 0..64 { result.counter(key).streak == 0 }
   }
 
-  check_settling_time(settle_scans, max_scans: 1 << bits)
+  check_settle_scans(settle_scans, max_scans: 1 << bits)
   Debouncer {
     accepted: 0,
     last_contacts: 0,
     counters: [0; bits],
     preset: Preset<bits>.new(settle_scans),
     are_streaks_saved: false,
-    settling_time: settle_scans,
+    settle_scans,
     saved_streaks: [0; bits],
   }
 }
@@ -136,25 +140,25 @@ pub fn Debouncer.set_settle_scans<bits>(edit self, settle_scans: Int) fails BadS
   claim @accepted == old @accepted
   claim every key in 0..64 { @counter(key) == (old self).counter(key) }
 
-  check_settling_time(settle_scans, max_scans: 1 << bits)
+  check_settle_scans(settle_scans, max_scans: 1 << bits)
   if not @are_streaks_saved {
     read_streaks(
       edit @saved_streaks,
       @counters,
       @preset.flips,
       @preset.bits_in_use(),
-      @settling_time,
+      @settle_scans,
     )
     @are_streaks_saved = true
   }
 
-  @settling_time = settle_scans
+  @settle_scans = settle_scans
   @preset = Preset<bits>.new(settle_scans)
   load_counters(edit @counters, @saved_streaks, @preset.flips, settle_scans)
 }
 
 // The settling time that's in force.
-pub fn Debouncer.settle_scans<bits>(self) -> Int { @settling_time }
+pub fn Debouncer.settle_scans<bits>(self) -> Int { @settle_scans }
 
 pub data BadSettlingTime { scans: Int, max_scans: Int }
 
@@ -164,7 +168,7 @@ BadSettlingTime is Shown {
   }
 }
 
-fn check_settling_time(scans: Int, max_scans: Int) fails BadSettlingTime {
+fn check_settle_scans(scans: Int, max_scans: Int) fails BadSettlingTime {
   claim succeeds == (1 <= scans <= max_scans)
 
   if not (1 <= scans <= max_scans) { fail BadSettlingTime { scans, max_scans } }
@@ -231,11 +235,11 @@ pub spec fn Debouncer.counter<bits>(self, key: Int) -> Counter {
 
 spec fn Debouncer.streak<bits>(self, key: Int) -> Int {
   if has_bit(@last_contacts, key) == has_bit(@accepted, key) { return 0 }
-  if @are_streaks_saved { value_of(@saved_streaks, key, bits) } else { @counted(key) }
+  if @are_streaks_saved { value_of(@saved_streaks, key, bits) } else { @streak_in_counter(key) }
 }
 
 // As much of a key's streak as its counter holds.
-spec fn Debouncer.counted<bits>(self, key: Int) -> Int {
+spec fn Debouncer.streak_in_counter<bits>(self, key: Int) -> Int {
   if has_bit(@last_contacts, key) == has_bit(@accepted, key) { return 0 }
   in_use = @preset.bits_in_use()
   counter_value(@counters, @preset.flips, key, in_use) - starting_value(@preset.flips, in_use)

@@ -11,9 +11,9 @@ fn accepted_after_each(settle_scans: Int, scans: [u64]) -> List<u64> {
 test accepted_after_each {
   // A press and a release each take the settling time.
   3, [1, 1, 1, 0, 0, 0] => [0, 0, 1, 1, 1, 0]
-  // One scan that agrees starts the count again.
+  // One scan that agrees starts the streak again.
   3, [1, 1, 0, 1, 1, 1] => [0, 0, 0, 0, 0, 1]
-  // Each key has its own count.
+  // Each key has its own streak.
   3, [1, 3, 3, 2, 2, 2] => [0, 0, 1, 3, 3, 2]
   // Glitches on different keys don't add up.
   2, [1, 2, 1, 2, 1, 2] => [0, 0, 0, 0, 0, 0]

@@ -2,20 +2,20 @@
 // and NOTES.md, and must share no code with the package.
 
 // Sixty-four ordinary separate counters. The settling time can be changed between scans.
-pub type Counters { pub settle_scans: Int, is_down: [Bool; 64], counts: [Int; 64] }
+pub type Counters { pub settle_scans: Int, is_down: [Bool; 64], streaks: [Int; 64] }
 
 pub fn Counters.new(settle_scans: Int) -> Counters {
-  Counters { settle_scans, is_down: [false; 64], counts: [0; 64] }
+  Counters { settle_scans, is_down: [false; 64], streaks: [0; 64] }
 }
 
 pub fn Counters.scan(edit self, contacts: u64) -> u64 {
   var accepted: u64 = 0
   for key in 0..64 {
     is_closed = ((contacts >> key) & 1) == 1
-    @counts[key] = if is_closed == @is_down[key] { 0 } else { @counts[key] + 1 }
-    if @counts[key] >= @settle_scans {
+    @streaks[key] = if is_closed == @is_down[key] { 0 } else { @streaks[key] + 1 }
+    if @streaks[key] >= @settle_scans {
       @is_down[key] = is_closed
-      @counts[key] = 0
+      @streaks[key] = 0
     }
 
     if @is_down[key] { accepted |= u64(1) << key }

@@ -3,7 +3,7 @@
 //
 // This file is only here for its proofs, and the package's users can't import it.
 import ./chords
-import ./debounce { Counter }
+import ./debounce { Counter, max_bits }
 import ./steno { Keyboard, Sending }
 
 part proofs/proved
@@ -348,7 +348,6 @@ fn follow_at_widths_up_to<bits>(scans: [u64], steps: [Step]) {
   if bits > 0 { follow_at_widths_up_to<bits - 1>(scans, steps) }
 }
 
-// This has to be the widest that `Keyboard.new` allows.
 pub fn follow_at_every_width(scans: [u64], steps: [Step]) {
-  follow_at_widths_up_to<62>(scans, steps)
+  follow_at_widths_up_to<max_bits>(scans, steps)
 }

@@ -6,7 +6,7 @@
 pub module
 
 import ./chords { Gatherer }
-import ./debounce { Debouncer }
+import ./debounce { Debouncer, max_bits }
 
 pub type BadSettlingTime = debounce.BadSettlingTime
 pub type Sending = chords.Sending
@@ -27,9 +27,9 @@ pub type Keyboard<bits> {
 // Starts with every key up, all-up sending and no holdable keys. A key changes state once
 // `settle_scans` scans in a row have differed from it, so 1 turns debouncing off.
 pub fn Keyboard.new<bits>(settle_scans: Int) -> Keyboard<bits> fails BadSettlingTime {
-  // The longest settling time has to fit in an Int. The second line stops an importer's release.
-  require bits < 63
-  proved require bits < 63
+  // The second line stops an importer's release.
+  require bits <= max_bits
+  proved require bits <= max_bits
 
   claim never panics
   claim terminates
@@ -54,7 +54,7 @@ pub fn Keyboard.new<bits>(settle_scans: Int) -> Keyboard<bits> fails BadSettling
 }
 
 // The settling time can be changed between any two scans, and applies from the next. A key that's
-// part-way through settling keeps its count. It refuses the same times as `new`.
+// part-way through settling keeps its streak. It refuses the same times as `new`.
 pub fn Keyboard.set_settle_scans<bits>(edit self, settle_scans: Int) fails BadSettlingTime {
   claim never panics
   claim terminates

@@ -12,7 +12,7 @@ fn read_streaks(
 ) {
   spec bits = streaks.size
 
-  require streaks.size == counters.size == flips.size, flips.size < 63
+  require streaks.size == counters.size == flips.size, flips.size <= max_bits
   proved require 0 <= bits_in_use <= bits
   proved require settle_scans == two_to(bits_in_use) - starting_value(flips, bits_in_use)
 
@@ -43,7 +43,7 @@ fn load_counters(edit counters: [u64], streaks: [u64], flips: [Mask], settle_sca
   spec bits = counters.size
   spec short = min(bits, short_bits)
 
-  require streaks.size == counters.size == flips.size, flips.size < 63
+  require streaks.size == counters.size == flips.size, flips.size <= max_bits
   require settle_scans <= 1 << counters.size
 
   claim every key in 0..64 {
@@ -76,7 +76,7 @@ fn load_counters(edit counters: [u64], streaks: [u64], flips: [Mask], settle_sca
 fn add_to_each(edit words: [u64], amount: u64) -> u64 {
   spec bits = words.size
 
-  require words.size < 63
+  require words.size <= max_bits
 
   claim every key in 0..64 {
     value_of(words, key, bits) + (if has_bit(result, key) { two_to(bits) } else { 0 })

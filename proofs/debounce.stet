@@ -45,7 +45,7 @@ proof fn two_to_is_shift(n: Int) {
 }
 
 proof fn starting_value_is_complement(flips: [Mask], inverted: u64, n: Int) {
-  require 0 <= n <= flips.size, n < 63
+  require 0 <= n <= flips.size, n <= max_bits
   require every i in 0..n { (flips[i] != 0) == has_bit(inverted, i) }
 
   claim starting_value(flips, n) == two_to(n) - 1 - Int(inverted) % (1 << n)
@@ -123,7 +123,7 @@ spec fn sum_word(words: [u64], amount: u64, i: Int) -> u64 {
 }
 
 proof fn one_number_adds(before: [u64], after: [u64], amount: u64, key: Int, n: Int) {
-  require 0 <= key < 64, 0 <= n <= after.size, n < 63
+  require 0 <= key < 64, 0 <= n <= after.size, n <= max_bits
   require every i in 0..n { after[i] == sum_word(before, amount, i) }
 
   spec overflows = has_bit(sum_carry(before, amount, n), key)
