@@ -58,48 +58,6 @@ fn follow_key<bits>(settle_scans: Int, scans: [u64], key: Int) -> (u64, u64) {
   (before, keyboard.keys_down())
 }
 
-data Outcome {
-  // The keys that were down at the start, and after each scan.
-  history: List<u64>,
-  // What the last scan returned.
-  chord: u64?,
-}
-
-// The keys that have been down at any time since all keys were last up.
-spec fn stroke_so_far(history: [u64]) -> u64 {
-  keys_down = history.last() else return 0
-  if keys_down == 0 { 0 } else { stroke_so_far(history[..history.size - 1]) | keys_down }
-}
-
-// A chord comes out just when a stroke ends, so exactly once, and has all of that stroke's keys.
-spec fn is_right_chord(history: [u64], chord: u64?) -> Bool {
-  has_just_ended = history.size >= 2 and history.last() == 0 and history[history.size - 2] != 0
-  chord == if has_just_ended { some(stroke_so_far(history[..history.size - 1])) } else { none }
-}
-
-// A keyboard whose sending has never been changed has no leftovers.
-spec fn has_stayed_all_up<bits>(keyboard: Keyboard<bits>) -> Bool {
-  keyboard.sending() == :all_up
-    and keyboard.own_keys() == (keyboard.own_keys() | keyboard.keys_down())
-}
-
-fn follow_strokes<bits>(settle_scans: Int, scans: [u64]) -> Outcome {
-  claim never panics
-  claim succeeds == (1 <= settle_scans <= 1 << bits)
-  claim if succeeds { is_right_chord(result.history, result.chord) }
-
-  var keyboard = Keyboard<bits>.new(settle_scans), history: List<u64> = [0], chord: u64? = none
-  for contacts in scans {
-    invariant has_stayed_all_up(keyboard)
-    invariant history.size >= 1 and keyboard.own_keys() == stroke_so_far(history)
-
-    chord = keyboard.scan(contacts)
-    history.push(keyboard.keys_down())
-  }
-
-  Outcome { history, chord }
-}
-
 data Stroke {
   // The index of the first scan after the previous chord.
   start: Int,
@@ -341,7 +299,6 @@ fn follow_key_through_changes<bits>(settle_scans: Int, steps: [Step], key: Int) 
 // width up to `bits`.
 fn follow_at_widths_up_to<bits>(scans: [u64], steps: [Step]) {
   _ = follow_key<bits>(1, scans, 0)
-  _ = follow_strokes<bits>(1, scans)
   _ = follow_writer<bits>(1, scans, 0)
   _ = follow_chords<bits>(1, steps)
   _ = follow_key_through_changes<bits>(1, steps, 0)

@@ -126,3 +126,9 @@ proof fn words_keep_the_rules(own: u64, was_down: u64, down: u64, holdable: u64)
   claim ((left | (own & was_down)) & down) == (down & ~pressed) by bits
   claim ((left | (chord & was_down)) & down) == (down & ~pressed) by bits
 }
+
+// A keyboard whose sending has never been changed has no leftovers.
+spec fn has_stayed_all_up<bits>(keyboard: Keyboard<bits>) -> Bool {
+  keyboard.sending() == :all_up
+    and keyboard.own_keys() == (keyboard.own_keys() | keyboard.keys_down())
+}
