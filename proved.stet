@@ -8,10 +8,14 @@ import ./steno { Keyboard, Sending }
 
 part proofs/proved
 
-// What one key's ordinary counter holds after these scans.
-spec fn counter_after(settle_scans: Int, scans: [u64], key: Int) -> Counter {
+// One call by firmware that changes its settings whenever it likes.
+pub type Step = scan(u64) | set_sending(Sending) | set_holdable(u64) | set_settle_scans(Int)
+
+// What one key's ordinary counter holds after these scans, each under its own settling time.
+spec fn counter_after(times: [Int], scans: [u64], key: Int) -> Counter {
   contacts = scans.last() else return Counter { is_down: false, streak: 0 }
-  before = counter_after(settle_scans, scans[..scans.size - 1], key)
+  settle_scans = times.last() else return Counter { is_down: false, streak: 0 }
+  before = counter_after(times[..times.size - 1], scans[..scans.size - 1], key)
   before.after(has_bit(contacts, key), settle_scans)
 }
 
@@ -21,106 +25,73 @@ spec fn stayed(scans: [u64], count: Int, key: Int, is_closed: Bool) -> Bool {
     and every at in scans.size - count..scans.size { has_bit(scans[at], key) == is_closed }
 }
 
-// Returns the keys that were down before the last scan, and after it. Only the claims use `key`.
-fn follow_key<bits>(settle_scans: Int, scans: [u64], key: Int) -> (u64, u64) {
+data Run {
+  // Each scan's contacts, and the settling time that had last been accepted before it.
+  scans: List<u64>,
+  times: List<Int>,
+  // The keys that were down before the last scan, and at the end.
+  before: u64,
+  after: u64,
+  // The settling time that was last accepted, and what the keyboard says that it is.
+  chosen: Int,
+  read_back: Int,
+}
+
+// Only the claims use `key`.
+fn follow_key<bits>(settle_scans: Int, steps: [Step], key: Int) -> Run {
   require 0 <= key < 64
 
   claim never panics
   claim succeeds == (1 <= settle_scans <= 1 << bits)
+  claim if succeeds { result.read_back == result.chosen }
 
-  // The key is where an ordinary counter of its own would have it.
+  // No change of setting disturbs the key's counter, lets a glitch through or delays the key.
   claim if succeeds {
-    has_bit(result.1, key) == counter_after(settle_scans, scans, key).is_down
+    has_bit(result.after, key) == counter_after(result.times, result.scans, key).is_down
   }
 
-  // A glitch never registers. This and the next don't mention the counter, so they'd catch a slip
-  // in its definition.
-  claim if succeeds and has_bit(result.0, key) != has_bit(result.1, key) {
-    stayed(scans, settle_scans, key, has_bit(result.1, key))
+  claim if succeeds and has_bit(result.before, key) != has_bit(result.after, key) {
+    result.times.last() is some(time)
+      and stayed(result.scans, time, key, has_bit(result.after, key))
   }
 
-  // A steady contact always does.
-  claim if succeeds {
-    not stayed(scans, settle_scans, key, not has_bit(result.1, key))
+  claim if succeeds and result.times.last() is some(time) {
+    not stayed(result.scans, time, key, not has_bit(result.after, key))
   }
 
-  var keyboard = Keyboard<bits>.new(settle_scans), before: u64 = 0
-  for at, contacts in scans {
-    invariant keyboard.counter(key) == counter_after(settle_scans, scans[..at], key)
-    invariant has_bit(before, key)
-      == counter_after(settle_scans, scans[..max(at - 1, 0)], key).is_down
+  var keyboard = Keyboard<bits>.new(settle_scans), chosen = settle_scans
+  var scans = List<u64>(), times = List<Int>(), before: u64 = 0
+  for step in steps {
+    invariant keyboard.settle_scans() == chosen and chosen >= 1
+    invariant keyboard.counter(key) == counter_after(times, scans, key)
+    invariant has_bit(before, key) == was_down_before_last(times, scans, key)
 
-    before = keyboard.keys_down()
-    _ = keyboard.scan(contacts)
-  }
-
-  proof counter_follows_steady_contact(settle_scans, scans, key)
-  (before, keyboard.keys_down())
-}
-
-data Stroke {
-  // The index of the first scan after the previous chord.
-  start: Int,
-  // What the last scan returned, and what was left pending.
-  chord: u64?,
-  pending: u64,
-}
-
-// Whether a key's contact had been closed for the whole settling time, at any scan from `start` on.
-spec fn was_held(settle_scans: Int, scans: [u64], start: Int, key: Int) -> Bool {
-  if scans.size == 0 or scans.size <= start { return false }
-  stayed(scans, settle_scans, key, true)
-    or was_held(settle_scans, scans[..scans.size - 1], start, key)
-}
-
-spec fn ends_at_rest(settle_scans: Int, scans: [u64]) -> Bool {
-  0 <= settle_scans <= scans.size
-    and every at in scans.size - settle_scans..scans.size { scans[at] == 0 }
-}
-
-// What must never happen to a writer. These claims go straight from the contacts to the chords, so
-// they don't depend on what the keyboard says about the keys that are down.
-fn follow_writer<bits>(settle_scans: Int, scans: [u64], key: Int) -> Stroke {
-  require 0 <= key < 64
-
-  claim never panics
-  claim succeeds == (1 <= settle_scans <= 1 << bits)
-
-  // No key that was held is missing from its chord, and no other key is in it.
-  claim if succeeds {
-    has_bit(result.chord else result.pending, key)
-      == was_held(settle_scans, scans, result.start, key)
-  }
-
-  // No chord is empty, or leaves keys behind for the next one.
-  claim if succeeds and result.chord is some(keys) { keys != 0 and result.pending == 0 }
-
-  // No chord is held back once the writer has let go.
-  claim if succeeds and ends_at_rest(settle_scans, scans) { result.pending == 0 }
-
-  var keyboard = Keyboard<bits>.new(settle_scans), start = 0, chord: u64? = none
-  for at, contacts in scans {
-    invariant every each_key in 0..64 {
-      keyboard.counter(each_key) == counter_after(settle_scans, scans[..at], each_key)
+    match step {
+      :scan(contacts) => {
+        before = keyboard.keys_down()
+        _ = keyboard.scan(contacts)
+        scans.push(contacts)
+        times.push(chosen)
+      }
+      :set_sending(sending) => keyboard.set_sending(sending)
+      :set_holdable(keys) => keyboard.set_holdable(keys)
+      :set_settle_scans(asked) => {
+        keyboard.set_settle_scans(asked) catch _ { continue }
+        chosen = asked
+      }
     }
-
-    invariant has_stayed_all_up(keyboard)
-    invariant 0 <= start <= at
-    invariant if chord is some(keys) { keys != 0 and keyboard.pending_chord() == 0 }
-    invariant has_bit(chord else keyboard.pending_chord(), key)
-      == was_held(settle_scans, scans[..at], start, key)
-
-    if chord is not none { start = at }
-    chord = keyboard.scan(contacts)
-    proof counter_follows_steady_contact(settle_scans, scans[..at + 1], key)
   }
 
-  proof rest_releases_every_key(settle_scans, scans, keyboard.keys_down())
-  Stroke { start, chord, pending: keyboard.pending_chord() }
+  proof counter_follows_contact(times, scans, key)
+  Run {
+    scans,
+    times,
+    before,
+    after: keyboard.keys_down(),
+    chosen,
+    read_back: keyboard.settle_scans(),
+  }
 }
-
-// The rest is about firmware that changes its settings whenever it likes.
-pub type Step = scan(u64) | set_sending(Sending) | set_holdable(u64) | set_settle_scans(Int)
 
 data Settings { sending: Sending, holdable: u64 }
 
@@ -219,89 +190,76 @@ fn follow_chords<bits>(settle_scans: Int, steps: [Step]) -> Session {
   Session { history, settings, pending: keyboard.pending_chord() }
 }
 
-// What one key's ordinary counter holds after these scans, each under its own settling time.
-spec fn counter_through(times: [Int], scans: [u64], key: Int) -> Counter {
-  contacts = scans.last() else return Counter { is_down: false, streak: 0 }
-  settle_scans = times.last() else return Counter { is_down: false, streak: 0 }
-  before = counter_through(times[..times.size - 1], scans[..scans.size - 1], key)
-  before.after(has_bit(contacts, key), settle_scans)
+data Stroke {
+  // The index of the first scan after the previous chord.
+  start: Int,
+  // What the last scan returned, and what was left pending.
+  chord: u64?,
+  pending: u64,
 }
 
-data Run {
-  // Each scan's contacts, and the settling time that had last been accepted before it.
-  scans: List<u64>,
-  times: List<Int>,
-  // The keys that were down before the last scan, and at the end.
-  before: u64,
-  after: u64,
-  // The settling time that was last accepted, and what the keyboard says that it is.
-  chosen: Int,
-  read_back: Int,
+// Whether a key's contact had been closed for the whole settling time, at any scan from `start` on.
+spec fn was_held(settle_scans: Int, scans: [u64], start: Int, key: Int) -> Bool {
+  if scans.size == 0 or scans.size <= start { return false }
+  stayed(scans, settle_scans, key, true)
+    or was_held(settle_scans, scans[..scans.size - 1], start, key)
 }
 
-// Only the claims use `key`.
-fn follow_key_through_changes<bits>(settle_scans: Int, steps: [Step], key: Int) -> Run {
+spec fn ends_at_rest(settle_scans: Int, scans: [u64]) -> Bool {
+  0 <= settle_scans <= scans.size
+    and every at in scans.size - settle_scans..scans.size { scans[at] == 0 }
+}
+
+// What must never happen to a writer. These claims go straight from the contacts to the chords, so
+// they don't depend on what the keyboard says about the keys that are down.
+fn follow_writer<bits>(settle_scans: Int, scans: [u64], key: Int) -> Stroke {
   require 0 <= key < 64
 
   claim never panics
   claim succeeds == (1 <= settle_scans <= 1 << bits)
-  claim if succeeds { result.read_back == result.chosen }
 
-  // No change of setting disturbs the key's counter, lets a glitch through or delays the key.
+  // No key that was held is missing from its chord, and no other key is in it.
   claim if succeeds {
-    has_bit(result.after, key) == counter_through(result.times, result.scans, key).is_down
+    has_bit(result.chord else result.pending, key)
+      == was_held(settle_scans, scans, result.start, key)
   }
 
-  claim if succeeds and has_bit(result.before, key) != has_bit(result.after, key) {
-    result.times.last() is some(time)
-      and stayed(result.scans, time, key, has_bit(result.after, key))
-  }
+  // No chord is empty, or leaves keys behind for the next one.
+  claim if succeeds and result.chord is some(keys) { keys != 0 and result.pending == 0 }
 
-  claim if succeeds and result.times.last() is some(time) {
-    not stayed(result.scans, time, key, not has_bit(result.after, key))
-  }
+  // No chord is held back once the writer has let go.
+  claim if succeeds and ends_at_rest(settle_scans, scans) { result.pending == 0 }
 
-  var keyboard = Keyboard<bits>.new(settle_scans), chosen = settle_scans
-  var scans = List<u64>(), times = List<Int>(), before: u64 = 0
-  for step in steps {
-    invariant keyboard.settle_scans() == chosen and chosen >= 1
-    invariant keyboard.counter(key) == counter_through(times, scans, key)
-    invariant has_bit(before, key) == was_down_before_last(times, scans, key)
-
-    match step {
-      :scan(contacts) => {
-        before = keyboard.keys_down()
-        _ = keyboard.scan(contacts)
-        scans.push(contacts)
-        times.push(chosen)
-      }
-      :set_sending(sending) => keyboard.set_sending(sending)
-      :set_holdable(keys) => keyboard.set_holdable(keys)
-      :set_settle_scans(asked) => {
-        keyboard.set_settle_scans(asked) catch _ { continue }
-        chosen = asked
-      }
+  var keyboard = Keyboard<bits>.new(settle_scans), start = 0, chord: u64? = none
+  spec var times: [Int] = []
+  for at, contacts in scans {
+    invariant times.size == at and every time in times { time == settle_scans }
+    invariant every each_key in 0..64 {
+      keyboard.counter(each_key) == counter_after(times, scans[..at], each_key)
     }
+
+    invariant has_stayed_all_up(keyboard)
+    invariant 0 <= start <= at
+    invariant if chord is some(keys) { keys != 0 and keyboard.pending_chord() == 0 }
+    invariant has_bit(chord else keyboard.pending_chord(), key)
+      == was_held(settle_scans, scans[..at], start, key)
+
+    if chord is not none { start = at }
+    chord = keyboard.scan(contacts)
+    spec times = times + [settle_scans]
+    proof counter_follows_contact(times, scans[..at + 1], key)
   }
 
-  proof counter_follows_contact_through_changes(times, scans, key)
-  Run {
-    scans,
-    times,
-    before,
-    after: keyboard.keys_down(),
-    chosen,
-    read_back: keyboard.settle_scans(),
-  }
+  proof rest_releases_every_key(settle_scans, times, scans, keyboard.keys_down())
+  Stroke { start, chord, pending: keyboard.pending_chord() }
 }
 
 // A generic function is proved for the sizes that it's called with, and this calls each with every
 // width up to `bits`.
 fn follow_at_widths_up_to<bits>(scans: [u64], steps: [Step]) {
-  _ = follow_key<bits>(1, scans, 0)
   _ = follow_writer<bits>(1, scans, 0)
   _ = follow_chords<bits>(1, steps)
-  _ = follow_key_through_changes<bits>(1, steps, 0)
+  _ = follow_key<bits>(1, steps, 0)
   if bits > 0 { follow_at_widths_up_to<bits - 1>(scans, steps) }
 }
 

@@ -2,77 +2,30 @@
 // `bits`, so it's proved once and not for each width.
 part of proved
 
-// A streak is exactly the scans at the end that differ from the key's state.
-proof fn streak_is_last_run(settle_scans: Int, scans: [u64], key: Int) {
-  require 0 <= key < 64, settle_scans >= 1
-
-  spec counter = counter_after(settle_scans, scans, key)
-
-  claim 0 <= counter.streak < settle_scans
-  claim stayed(scans, counter.streak, key, not counter.is_down)
-  claim counter.streak == scans.size
-    or has_bit(scans[scans.size - counter.streak - 1], key) == counter.is_down
-
-  if scans.size > 0 {
-    streak_is_last_run(settle_scans, scans[..scans.size - 1], key)
-  }
-}
-
-proof fn counter_follows_steady_contact(settle_scans: Int, scans: [u64], key: Int) {
-  require 0 <= key < 64, settle_scans >= 1
-
-  spec is_down = counter_after(settle_scans, scans, key).is_down
-
-  claim not stayed(scans, settle_scans, key, not is_down)
-  claim if scans.size > 0
-      and counter_after(settle_scans, scans[..scans.size - 1], key).is_down != is_down {
-    stayed(scans, settle_scans, key, is_down)
-  }
-
-  if scans.size > 0 {
-    streak_is_last_run(settle_scans, scans[..scans.size - 1], key)
-  }
-}
-
-proof fn rest_releases_every_key(settle_scans: Int, scans: [u64], keys_down: u64) {
-  require settle_scans >= 1
-  require every key in 0..64 {
-    has_bit(keys_down, key) == counter_after(settle_scans, scans, key).is_down
-  }
-
-  claim if ends_at_rest(settle_scans, scans) { keys_down == 0 }
-
-  if ends_at_rest(settle_scans, scans) {
-    prove every key in 0..64 { not has_bit(keys_down, key) } by {
-      counter_follows_steady_contact(settle_scans, scans, key)
-    }
-  }
-}
-
 spec fn was_down_before_last(times: [Int], scans: [u64], key: Int) -> Bool {
   if times.size == 0 or scans.size == 0 { return false }
-  counter_through(times[..times.size - 1], scans[..scans.size - 1], key).is_down
+  counter_after(times[..times.size - 1], scans[..scans.size - 1], key).is_down
 }
 
-// A streak is still exactly the last run of scans that differ, when the settling time changes.
-proof fn streak_is_last_run_through_changes(times: [Int], scans: [u64], key: Int) {
+// A streak is exactly the scans at the end that differ from the key's state.
+proof fn streak_is_last_run(times: [Int], scans: [u64], key: Int) {
   require 0 <= key < 64, times.size == scans.size
 
-  spec counter = counter_through(times, scans, key)
+  spec counter = counter_after(times, scans, key)
 
   claim stayed(scans, counter.streak, key, not counter.is_down)
   claim counter.streak == scans.size
     or has_bit(scans[scans.size - counter.streak - 1], key) == counter.is_down
 
   if scans.size > 0 {
-    streak_is_last_run_through_changes(times[..times.size - 1], scans[..scans.size - 1], key)
+    streak_is_last_run(times[..times.size - 1], scans[..scans.size - 1], key)
   }
 }
 
-proof fn counter_follows_contact_through_changes(times: [Int], scans: [u64], key: Int) {
+proof fn counter_follows_contact(times: [Int], scans: [u64], key: Int) {
   require 0 <= key < 64, times.size == scans.size, every time in times { time >= 1 }
 
-  spec is_down = counter_through(times, scans, key).is_down
+  spec is_down = counter_after(times, scans, key).is_down
 
   claim if times.last() is some(time) { not stayed(scans, time, key, not is_down) }
   claim if was_down_before_last(times, scans, key) != is_down {
@@ -80,7 +33,7 @@ proof fn counter_follows_contact_through_changes(times: [Int], scans: [u64], key
   }
 
   if scans.size > 0 {
-    streak_is_last_run_through_changes(times[..times.size - 1], scans[..scans.size - 1], key)
+    streak_is_last_run(times[..times.size - 1], scans[..scans.size - 1], key)
   }
 }
 
@@ -131,4 +84,19 @@ proof fn words_keep_the_rules(own: u64, was_down: u64, down: u64, holdable: u64)
 spec fn has_stayed_all_up<bits>(keyboard: Keyboard<bits>) -> Bool {
   keyboard.sending() == :all_up
     and keyboard.own_keys() == (keyboard.own_keys() | keyboard.keys_down())
+}
+
+proof fn rest_releases_every_key(settle_scans: Int, times: [Int], scans: [u64], keys_down: u64) {
+  require settle_scans >= 1, times.size == scans.size, every time in times { time == settle_scans }
+  require every key in 0..64 {
+    has_bit(keys_down, key) == counter_after(times, scans, key).is_down
+  }
+
+  claim if ends_at_rest(settle_scans, scans) { keys_down == 0 }
+
+  if ends_at_rest(settle_scans, scans) {
+    prove every key in 0..64 { not has_bit(keys_down, key) } by {
+      counter_follows_contact(times, scans, key)
+    }
+  }
 }
