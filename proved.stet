@@ -1,6 +1,12 @@
 // Rules about a whole history of scans. Each is about the last scan of any list, and so about every
 // scan.
 //
+// Three functions each drive a real keyboard, and return a report that their claims are about. The
+// rules' numbers are those in NOTES.md.
+// - `follow_key` goes from contacts to keys, while any setting changes (rules 1 to 4).
+// - `follow_chords` goes from keys to chords, while any setting changes (rules 5 to 7).
+// - `follow_writer` goes straight from contacts to chords, while no setting changes.
+//
 // This file is only here for its proofs, and the package's users can't import it.
 import ./chords
 import ./debounce { Counter, max_bits }
@@ -11,6 +17,8 @@ part proofs/proved
 // One call by firmware that changes its settings whenever it likes.
 pub type Step = scan(u64) | set_sending(Sending) | set_holdable(u64) | set_settle_scans(Int)
 
+// From contacts to keys.
+
 // What one key's ordinary counter holds after these scans, each under its own settling time.
 spec fn counter_after(times: [Int], scans: [u64], key: Int) -> Counter {
   contacts = scans.last() else return Counter { is_down: false, streak: 0 }
@@ -19,13 +27,13 @@ spec fn counter_after(times: [Int], scans: [u64], key: Int) -> Counter {
   before.after(has_bit(contacts, key), settle_scans)
 }
 
-// Whether a key's contact read this way in each of the last `count` scans.
-spec fn stayed(scans: [u64], count: Int, key: Int, is_closed: Bool) -> Bool {
-  0 <= count <= scans.size
-    and every at in scans.size - count..scans.size { has_bit(scans[at], key) == is_closed }
+// Whether a key's contact read this way in each of the last `length` scans.
+spec fn stayed(scans: [u64], length: Int, key: Int, is_closed: Bool) -> Bool {
+  0 <= length <= scans.size
+    and every at in scans.size - length..scans.size { has_bit(scans[at], key) == is_closed }
 }
 
-data Run {
+data KeyReport {
   // Each scan's contacts, and the settling time that had last been accepted before it.
   scans: List<u64>,
   times: List<Int>,
@@ -38,23 +46,28 @@ data Run {
 }
 
 // Only the claims use `key`.
-fn follow_key<bits>(settle_scans: Int, steps: [Step], key: Int) -> Run {
+fn follow_key<bits>(settle_scans: Int, steps: [Step], key: Int) -> KeyReport {
   require 0 <= key < 64
 
   claim never panics
   claim succeeds == (1 <= settle_scans <= 1 << bits)
+
+  // Rule 4: the time that's read back is the last one accepted, which the claims below go by too.
   claim if succeeds { result.read_back == result.chosen }
 
-  // No change of setting disturbs the key's counter, lets a glitch through or delays the key.
+  // Rule 1: the key is where an ordinary counter of its own would have it.
   claim if succeeds {
     has_bit(result.after, key) == counter_after(result.times, result.scans, key).is_down
   }
 
+  // Rule 2: a glitch never presses or releases it. This and the next don't mention the counter, so
+  // they'd catch a slip in its definition.
   claim if succeeds and has_bit(result.before, key) != has_bit(result.after, key) {
     result.times.last() is some(time)
       and stayed(result.scans, time, key, has_bit(result.after, key))
   }
 
+  // Rule 3: a steady contact always registers.
   claim if succeeds and result.times.last() is some(time) {
     not stayed(result.scans, time, key, not has_bit(result.after, key))
   }
@@ -83,7 +96,7 @@ fn follow_key<bits>(settle_scans: Int, steps: [Step], key: Int) -> Run {
   }
 
   proof counter_follows_contact(times, scans, key)
-  Run {
+  KeyReport {
     scans,
     times,
     before,
@@ -92,6 +105,8 @@ fn follow_key<bits>(settle_scans: Int, steps: [Step], key: Int) -> Run {
     read_back: keyboard.settle_scans(),
   }
 }
+
+// From keys to chords.
 
 data Settings { sending: Sending, holdable: u64 }
 
@@ -139,24 +154,28 @@ spec fn does_no_harm(before: [Seen], seen: Seen) -> Bool {
     and (chord & ~unsent(before) & ~(seen.settings.holdable & leftovers(before))) == 0
 }
 
-data Session { history: List<Seen>, settings: Settings, pending: u64 }
+data ChordsReport { history: List<Seen>, settings: Settings, pending: u64 }
 
-fn follow_chords<bits>(settle_scans: Int, steps: [Step]) -> Session {
+fn follow_chords<bits>(settle_scans: Int, steps: [Step]) -> ChordsReport {
   claim never panics
   claim succeeds == (1 <= settle_scans <= 1 << bits)
+
+  // The pending chord is what would come out if the next scan ended the stroke.
   claim if succeeds {
     result.pending == next_chord(result.history, result.settings)
   }
 
+  // Rules 5 and 6: when a chord comes out, and which keys it has.
   claim if succeeds and result.history.last() is some(seen) {
     follows_the_rules(result.history[..result.history.size - 1], seen)
   }
 
+  // Rule 7: no press is lost or sent twice.
   claim if succeeds and result.history.last() is some(seen) {
     does_no_harm(result.history[..result.history.size - 1], seen)
   }
 
-  // No press is still waiting once all keys are up.
+  // Rule 7 too: no press is still waiting once all keys are up.
   claim if succeeds and down_after(result.history) == 0 { unsent(result.history) == 0 }
 
   var keyboard = Keyboard<bits>.new(settle_scans), history = List<Seen>()
@@ -187,10 +206,12 @@ fn follow_chords<bits>(settle_scans: Int, steps: [Step]) -> Session {
     }
   }
 
-  Session { history, settings, pending: keyboard.pending_chord() }
+  ChordsReport { history, settings, pending: keyboard.pending_chord() }
 }
 
-data Stroke {
+// Straight from contacts to chords.
+
+data WriterReport {
   // The index of the first scan after the previous chord.
   start: Int,
   // What the last scan returned, and what was left pending.
@@ -212,7 +233,7 @@ spec fn ends_at_rest(settle_scans: Int, scans: [u64]) -> Bool {
 
 // What must never happen to a writer. These claims go straight from the contacts to the chords, so
 // they don't depend on what the keyboard says about the keys that are down.
-fn follow_writer<bits>(settle_scans: Int, scans: [u64], key: Int) -> Stroke {
+fn follow_writer<bits>(settle_scans: Int, scans: [u64], key: Int) -> WriterReport {
   require 0 <= key < 64
 
   claim never panics
@@ -251,15 +272,15 @@ fn follow_writer<bits>(settle_scans: Int, scans: [u64], key: Int) -> Stroke {
   }
 
   proof rest_releases_every_key(settle_scans, times, scans, keyboard.keys_down())
-  Stroke { start, chord, pending: keyboard.pending_chord() }
+  WriterReport { start, chord, pending: keyboard.pending_chord() }
 }
 
 // A generic function is proved for the sizes that it's called with, and this calls each with every
 // width up to `bits`.
 fn follow_at_widths_up_to<bits>(scans: [u64], steps: [Step]) {
-  _ = follow_writer<bits>(1, scans, 0)
-  _ = follow_chords<bits>(1, steps)
   _ = follow_key<bits>(1, steps, 0)
+  _ = follow_chords<bits>(1, steps)
+  _ = follow_writer<bits>(1, scans, 0)
   if bits > 0 { follow_at_widths_up_to<bits - 1>(scans, steps) }
 }
 

@@ -1,6 +1,8 @@
-// Why ordinary counters and the gatherer keep the rules in proved.stet. Nothing here mentions
-// `bits`, so it's proved once and not for each width.
+// Why ordinary counters and the gatherer keep the rules in proved.stet. No lemma mentions `bits`,
+// so each is proved once and not for each width.
 part of proved
+
+// These are for `follow_key`.
 
 spec fn was_down_before_last(times: [Int], scans: [u64], key: Int) -> Bool {
   if times.size == 0 or scans.size == 0 { return false }
@@ -36,6 +38,8 @@ proof fn counter_follows_contact(times: [Int], scans: [u64], key: Int) {
     streak_is_last_run(times[..times.size - 1], scans[..scans.size - 1], key)
   }
 }
+
+// These are for `follow_chords`.
 
 spec fn is_sound(history: [Seen]) -> Bool {
   seen = history.last() else return true
@@ -79,6 +83,8 @@ proof fn words_keep_the_rules(own: u64, was_down: u64, down: u64, holdable: u64)
   claim ((left | (own & was_down)) & down) == (down & ~pressed) by bits
   claim ((left | (chord & was_down)) & down) == (down & ~pressed) by bits
 }
+
+// These are for `follow_writer`, which also uses `counter_follows_contact`.
 
 // A keyboard whose sending has never been changed has no leftovers.
 spec fn has_stayed_all_up<bits>(keyboard: Keyboard<bits>) -> Bool {
