@@ -1,5 +1,6 @@
 import random
-import ./plain
+import ./harness { Pair }
+import ./proved { Step }
 import ./stenotype { Stenotype, Timing }
 
 // Each chord, after the index of the scan that delivered it.
@@ -252,26 +253,9 @@ type RunLength = Int where 1 <= it <= 10
 data Run { contacts: u64?, scans: RunLength }
 
 test "keys and chords match the plain version" (settle_scans: SettleScans, runs: List<Run>) {
-  var keyboard = Keyboard<3>.new(settle_scans), counters = plain.Counters.new(settle_scans)
-  var history = List<u64>()
+  var pair = Pair<3>.new(settle_scans)
   for run in runs {
-    contacts = run.contacts else 0
-    for _ in 0..run.scans {
-      history.push(counters.scan(contacts))
-      expect keyboard.scan(contacts) == plain.chord_due(history)
-      expect keyboard.keys_down() == history.last()
-    }
-  }
-}
-
-fn expect_same_as_plain<bits>(settle_scans: Int, scans: [u64]) {
-  var keyboard = Keyboard<bits>.new(settle_scans), counters = plain.Counters.new(settle_scans)
-  var history = List<u64>()
-  for contacts in scans {
-    history.push(counters.scan(contacts))
-    expect keyboard.scan(contacts) == plain.chord_due(history)
-    expect keyboard.keys_down() == history.last()
-    expect keyboard.pending_chord() == plain.stroke_so_far(history)
+    for _ in 0..run.scans { pair.follow(:scan(run.contacts else 0)) }
   }
 }
 
@@ -294,52 +278,12 @@ fn typing(seed: u64, scans_per_ms: Size) -> List<u64> {
 
 // The shorter settling times let some chatter and glitches through.
 test "simulated typing matches the plain version, scan for scan" (seed: u64) {
-  expect_same_as_plain<3>(1 + Int(seed % 8), typing(seed, scans_per_ms: 1))
-  expect_same_as_plain<6>(1 + Int(seed % 40), typing(seed, scans_per_ms: 8))
+  var slow = Pair<3>.new(1 + Int(seed % 8)), fast = Pair<6>.new(1 + Int(seed % 40))
+  for contacts in typing(seed, scans_per_ms: 1) { slow.follow(:scan(contacts)) }
+  for contacts in typing(seed, scans_per_ms: 8) { fast.follow(:scan(contacts)) }
 }
 
-// A keyboard and the plain version, which are expected to agree after each call.
-type Pair { keyboard: Keyboard<2>, counters: plain.Counters, strokes: plain.Strokes }
-
-fn Pair.new(settle_scans: Int) -> Pair {
-  Pair {
-    keyboard: Keyboard<2>.new(settle_scans),
-    counters: plain.Counters.new(settle_scans),
-    strokes: plain.Strokes {},
-  }
-}
-
-type Step = scan(u64) | set_sending(Sending) | set_holdable(u64) | set_settle_scans(Int)
-
-fn Pair.follow(edit self, step: Step) {
-  match step {
-    :scan(contacts) => {
-      keys_down = @counters.scan(contacts)
-      expect @keyboard.scan(contacts) == @strokes.scan(keys_down)
-      expect @keyboard.keys_down() == keys_down
-    }
-    :set_sending(sending) => {
-      @keyboard.set_sending(sending)
-      @strokes.is_first_up = sending == :first_up
-    }
-    :set_holdable(holdable) => {
-      @keyboard.set_holdable(holdable)
-      @strokes.holdable = holdable
-    }
-    :set_settle_scans(scans) if 1 <= scans <= 4 => {
-      @keyboard.set_settle_scans(scans)
-      @counters.settle_scans = scans
-    }
-    :set_settle_scans(scans) => {
-      expect @keyboard.set_settle_scans(scans) fails BadSettlingTime { max_scans: 4, .. }
-    }
-  }
-
-  expect @keyboard.settle_scans() == @counters.settle_scans
-  expect @keyboard.pending_chord() == @strokes.pending()
-}
-
-fn follow_every_history(pair: Pair, steps: [Step], length: Int) {
+fn follow_every_history(pair: Pair<2>, steps: [Step], length: Int) {
   if length == 0 { return }
   for step in steps {
     var next = copy pair
@@ -351,7 +295,7 @@ fn follow_every_history(pair: Pair, steps: [Step], length: Int) {
 test "every history of two contacts and the settings, over five steps, matches the plain version" {
   // The two contacts are the word's first and last.
   last: u64 = 1 << 63
-  var pair = Pair.new(1)
+  var pair = Pair<2>.new(1)
   pair.follow(:set_holdable(each(0, last)))
   steps: List<Step> = [
     :scan(0),
@@ -376,13 +320,13 @@ test "so does every history of one contact and the settling time, over six steps
     :set_settle_scans(5),
   ]
 
-  follow_every_history(Pair.new(3), steps, 6)
+  follow_every_history(Pair<2>.new(3), steps, 6)
 }
 
 // Only a few contacts move, or strokes would hardly ever share keys or end with all of them up.
 test "busy contacts match the plain version while the settings change" (seed: u64) {
   chance_of_new_time = each(0.0, 0.2)
-  var rng = random.new(seed), pair = Pair.new(1 + Int(seed % 4)), contacts: u64 = 0
+  var rng = random.new(seed), pair = Pair<2>.new(1 + Int(seed % 4)), contacts: u64 = 0
   moving = List.filled_by(4, _ => u64(1) << rng.below(64))
   for _ in 0..400 {
     if rng.chance(0.1) { pair.follow(:set_sending(Sending.all[rng.below(2)])) }
@@ -397,6 +341,6 @@ test "busy contacts match the plain version while the settings change" (seed: u6
 }
 
 test "so does any list of steps" (steps: List<Step>) {
-  var pair = Pair.new(each(1, 2))
+  var pair = Pair<2>.new(each(1, 2))
   for step in steps { pair.follow(step) }
 }
