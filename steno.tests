@@ -1,123 +1,10 @@
+// The cases are grouped by rule, and written as scripts for `play`, which harness.tests explains.
 import random
-import ./harness { Pair }
+import ./harness { Pair, play }
 import ./proved { Step }
 import ./stenotype { Stenotype, Timing }
 
-// Each chord, after the index of the scan that delivered it.
-fn deliveries(settle_scans: Int, scans: [u64]) -> List<(Int, u64)> {
-  var keyboard = Keyboard<2>.new(settle_scans), delivered = List<(Int, u64)>()
-  for now, contacts in scans {
-    if keyboard.scan(contacts) is some(chord) { delivered.push((now, chord)) }
-  }
-
-  delivered
-}
-
-test deliveries {
-  // A key chatters as it closes and as it opens.
-  2, [1, 0, 1, 1, 0, 1, 0, 0, 1, 0, 0] => [(7, 1)]
-  // A glitch makes no chord, and doesn't join one.
-  2, [4, 0, 1, 5, 1, 0, 0]             => [(6, 1)]
-  // A dropout doesn't split a stroke.
-  2, [3, 3, 0, 3, 3, 0, 0]             => [(6, 3)]
-  // A contact that hasn't settled when the stroke ends belongs to the next one.
-  2, [1, 1, 0, 2, 2, 0, 0]             => [(3, 1), (6, 2)]
-  // If it settles on that very scan, the stroke goes on.
-  2, [1, 1, 2, 2, 0, 0]                => [(5, 3)]
-  // A stuck key holds the chord back.
-  2, [3, 3, 1, 1, 1, 1]                => []
-  // Once it lets go, the strokes that it held back are one chord, and it's in there too.
-  2, [3, 3, 1, 1, 5, 5, 1, 1, 0, 0]    => [(9, 7)]
-}
-
-test "a stroke can be watched as it builds up" {
-  var keyboard = Keyboard<0>.new(1)
-  expect keyboard.scan(3) is none and keyboard.scan(6) is none
-  expect keyboard.keys_down() == 6 and keyboard.pending_chord() == 7
-  expect keyboard.scan(0) == 7
-  expect keyboard.keys_down() == 0 and keyboard.pending_chord() == 0
-}
-
-const key_names = "ABCD"
-
-fn keys(names: Str) -> u64 {
-  var word: u64 = 0
-  for key, name in key_names.bytes {
-    if names.has(name) { word |= u64(1) << key }
-  }
-
-  word
-}
-
-fn names_of(word: u64) -> Text {
-  expect word < 16
-  var names = ""
-  for key, name in key_names.bytes {
-    if ((word >> key) & 1) == 1 { names.push(name) }
-  }
-
-  if word == 0 { "-" } else { names }
-}
-
-// What each scan returned, and the pending chord after it.
-data Played { chords: Text, pending: Text }
-
-// Each word has the contacts that are closed on one scan. Here and in the result, "-" means none.
-fn play<bits>(edit keyboard: Keyboard<bits>, scans: Str) -> Played {
-  var sent = List<Text>(), pending = List<Text>()
-  for contacts in scans.words() {
-    chord = keyboard.scan(keys(contacts))
-    expect chord != 0
-    sent.push(names_of(chord else 0))
-    pending.push(names_of(keyboard.pending_chord()))
-  }
-
-  Played { chords: sent.join(" "), pending: pending.join(" ") }
-}
-
-fn keyboard_with(sending: Sending, holdable: Str, settle_scans: Int = 1) -> Keyboard<2> {
-  var keyboard = Keyboard<2>.new(settle_scans)
-  keyboard.set_sending(sending)
-  keyboard.set_holdable(keys(holdable))
-  keyboard
-}
-
-fn chords_sent(sending: Sending, holdable: Str, settle_scans: Int, scans: Str) -> Text {
-  var keyboard = keyboard_with(sending, holdable, settle_scans)
-  play(edit keyboard, scans).chords
-}
-
-test chords_sent {
-  // A roll.
-  :first_up, "", 1, "A AB B BC CD D -"         => "- - AB - - CD -"
-  :all_up, "", 1, "A AB B BC CD D -"           => "- - - - - - ABCD"
-  // A release and a press together.
-  :first_up, "", 1, "A B -"                    => "- A B"
-  :all_up, "", 1, "A B -"                      => "- - AB"
-  // A held key.
-  :first_up, "A", 1, "AB A AC A AD -"          => "- AB - AC - AD"
-  :first_up, "", 1, "AB A AC A AD -"           => "- AB - C - D"
-  // A held key that's let go early.
-  :first_up, "A", 1, "AB A AC C -"             => "- AB - - C"
-  // D is stuck from power-on.
-  :first_up, "", 1, "D AD D BD D CD D -"       => "- - AD - B - C -"
-  :all_up, "", 1, "D AD D BD D CD D -"         => "- - - - - - - ABCD"
-  // A glitch.
-  :first_up, "", 2, "AB AB A AB AB A A A - -"  => "- - - - - - AB - - -"
-  // A held key's glitch doesn't take it out of the chord, and another's doesn't put that one in.
-  :first_up, "AD", 2, "AB AB A A AC AC CD A A" => "- - - AB - - - - AC"
-}
-
-fn first_up_pending(holdable: Str, scans: Str) -> Text {
-  var keyboard = keyboard_with(:first_up, holdable)
-  play(edit keyboard, scans).pending
-}
-
-test first_up_pending {
-  "", "A AB B BC CD D -" => "A AB - C CD - -"
-  "A", "AB A AC A AD -"  => "AB - AC - AD -"
-  "A", "AB A AC C -"     => "AB - AC C -"
-}
+// A new keyboard, and its settings.
 
 test "a new keyboard is all-up with no holdable keys, until others are chosen" {
   var keyboard = Keyboard<2>.new(1)
@@ -127,123 +14,145 @@ test "a new keyboard is all-up with no holdable keys, until others are chosen" {
   expect keyboard.sending() == :first_up and keyboard.holdable() == 5
 }
 
-test "after a change to all-up, a leftover holds a stroke open but joins no chord" {
-  (scans, sent) = each(("AC A -", "- - C"), ("A -", "- -"))
-  var keyboard = keyboard_with(:first_up, "A")
-  expect play(edit keyboard, "AB A").chords == "- AB"
-  keyboard.set_sending(:all_up)
-  expect play(edit keyboard, scans).chords == sent
-}
-
-test "after a change to first-up, a stroke with a key up ends though no contact moves" {
-  var keyboard = Keyboard<2>.new(1)
-  expect play(edit keyboard, "AB A").chords == "- -"
-  keyboard.set_sending(:first_up)
-  expect play(edit keyboard, "A -").chords == "AB -"
-}
-
-test "a change that's undone before the next scan ends no stroke" {
-  var keyboard = Keyboard<2>.new(1)
-  expect play(edit keyboard, "AB A").chords == "- -"
-  keyboard.set_sending(:first_up)
-  keyboard.set_sending(:all_up)
-  expect play(edit keyboard, "A -").chords == "- AB"
-}
-
-test "a change disturbs no key that's settling" {
-  var keyboard = Keyboard<2>.new(3)
-  expect play(edit keyboard, "AB AB").pending == "- -"
-  keyboard.set_sending(:first_up)
-  expect play(edit keyboard, "AB A A").pending == "AB AB AB"
-  keyboard.set_holdable(keys("A"))
-  expect play(edit keyboard, "A").chords == "AB"
-}
-
 test "a bad settling time is refused" {
   expect Keyboard<2>.new(0) fails BadSettlingTime { scans: 0, max_scans: 4 }
   expect Keyboard<2>.new(5) fails BadSettlingTime { scans: 5, max_scans: 4 }
 }
 
+// A glitch never presses or releases a key.
+
+test "a key that chatters as it closes and opens makes one chord" {
+  expect play<2>(2, "A - A A - A - - A - -").chords == "A on 8"
+}
+
+test "a glitch makes no chord, and puts no key in one" {
+  expect play<2>(2, "C - A AC A - -").chords == "A on 7"
+}
+
+test "a dropout doesn't end a stroke" {
+  expect play<2>(2, "AB AB - AB AB - -").chords == "AB on 7"
+  expect play<2>(2, "first_up AB AB A AB AB A A A - -").chords == "AB on 7"
+}
+
+test "a held key's glitch doesn't take it out of a chord, and another's doesn't put that one in" {
+  expect play<2>(2, "first_up hold=AD AB AB A A AC AC CD A A").chords == "AB on 4, AC on 9"
+}
+
+// A stroke ends when every key is up, or under first-up when one of its own keys is.
+
+test "a contact that hasn't settled when the stroke ends belongs to the next one" {
+  expect play<2>(2, "A A - B B - -").chords == "A on 4, B on 7"
+}
+
+test "a release and a press on one scan carry on an all-up stroke, and begin a first-up one" {
+  expect play<2>(2, "A A B B - -").chords == "AB on 6"
+  expect play<2>(1, "all_up A B -").chords == "AB on 3"
+  expect play<2>(1, "first_up A B -").chords == "A on 2, B on 3"
+}
+
+test "strokes that overlap are one chord under all-up, and stay apart under first-up" {
+  expect play<2>(1, "all_up A AB B BC CD D -").chords == "ABCD on 7"
+  expect play<2>(1, "first_up A AB B BC CD D -").chords == "AB on 3, CD on 6"
+}
+
+test "a stuck key holds back every all-up stroke, and is in their one chord when it lifts" {
+  expect play<2>(2, "AB AB A A A A").chords == ""
+  expect play<2>(2, "AB AB A A AC AC A A - -").chords == "ABC on 10"
+  expect play<2>(1, "all_up D AD D BD D CD D -").chords == "ABCD on 8"
+}
+
+test "under first-up, a key that's stuck from power-on is in just the first chord" {
+  expect play<2>(1, "first_up D AD D BD D CD D -").chords == "AD on 3, B on 5, C on 7"
+}
+
+// A chord has its stroke's own keys, and under first-up the holdable leftovers.
+
+test "a leftover is in later chords only if it's holdable" {
+  expect play<2>(1, "first_up hold=A AB A AC A AD -").chords == "AB on 2, AC on 4, AD on 6"
+  expect play<2>(1, "first_up AB A AC A AD -").chords == "AB on 2, C on 4, D on 6"
+}
+
+test "a held key that's let go early isn't in the chord" {
+  expect play<2>(1, "first_up hold=A AB A AC C -").chords == "AB on 2, C on 5"
+}
+
+test "a stroke can be watched as it builds up" {
+  played = play<0>(1, "AB BC -")
+  expect played.down == "AB BC -" and played.pending == "AB ABC -" and played.chords == "ABC on 3"
+}
+
+test "under first-up, the pending chord has held keys, and no other leftovers" {
+  expect play<2>(1, "first_up A AB B BC CD D -").pending == "- A AB - C CD - -"
+  expect play<2>(1, "first_up hold=A AB A AC A AD -").pending == "- - AB - AC - AD -"
+  expect play<2>(1, "first_up hold=A AB A AC C -").pending == "- - AB - AC C -"
+}
+
+// A change of sending or of holdable keys applies from the next scan.
+
+test "after a change to all-up, a leftover holds a stroke open but joins no chord" {
+  expect play<2>(1, "first_up hold=A AB A all_up AC A -").chords == "AB on 2, C on 5"
+  expect play<2>(1, "first_up hold=A AB A all_up A -").chords == "AB on 2"
+}
+
+test "after a change to first-up, a stroke with a key up ends though no contact moves" {
+  expect play<2>(1, "AB A first_up A -").chords == "AB on 3"
+}
+
+test "a change that's undone before the next scan ends no stroke" {
+  expect play<2>(1, "AB A first_up all_up A -").chords == "AB on 4"
+}
+
+test "a change disturbs no key that's settling" {
+  played = play<2>(3, "AB AB first_up AB A A hold=A A")
+  expect played.pending == "- - - AB AB AB AB -" and played.chords == "AB on 6"
+}
+
+// Each scan goes by the last settling time that was accepted, and by each key's whole streak.
+
 test "the settling time can be made longer" {
-  var keyboard = Keyboard<3>.new(2)
-  expect play(edit keyboard, "A A - -").chords == "- - - A" and keyboard.settle_scans() == 2
-  keyboard.set_settle_scans(3)
-  expect keyboard.settle_scans() == 3
-  expect play(edit keyboard, "B B - B B B - - -").chords == "- - - - - - - - B"
+  expect play<3>(2, "A A - - settle=3 B B - B B B - - -").chords == "A on 4, B on 13"
 }
 
 test "the settling time can be made shorter" {
-  var keyboard = Keyboard<3>.new(3)
-  expect play(edit keyboard, "A A A - - -").chords == "- - - - - A"
-  keyboard.set_settle_scans(1)
-  expect play(edit keyboard, "B -").chords == "- B"
-}
-
-test "a stroke goes on through a change of settling time" {
-  var keyboard = Keyboard<3>.new(2)
-  expect play(edit keyboard, "A A").chords == "- -"
-  keyboard.set_settle_scans(3)
-  expect keyboard.keys_down() == keys("A") and keyboard.pending_chord() == keys("A")
-  expect play(edit keyboard, "AB AB AB - - -").chords == "- - - - - AB"
-}
-
-test "a held key stays a leftover through a change of settling time" {
-  var keyboard = Keyboard<3>.new(1)
-  keyboard.set_sending(:first_up)
-  keyboard.set_holdable(keys("A"))
-  expect play(edit keyboard, "AB A").chords == "- AB"
-  keyboard.set_settle_scans(2)
-  expect play(edit keyboard, "AC AC A A - -").chords == "- - - AC - -"
-}
-
-test "a refused settling time leaves the last one in force" {
-  var keyboard = Keyboard<3>.new(2)
-  for asked in [0, -1, 9] {
-    expect keyboard.set_settle_scans(asked) fails BadSettlingTime { scans, max_scans: 8 }
-      and scans == asked
-
-    expect keyboard.settle_scans() == 2
-  }
-
-  expect play(edit keyboard, "A A - -").chords == "- - - A"
-  keyboard.set_settle_scans(8)
-  expect keyboard.settle_scans() == 8
+  expect play<3>(3, "A A A - - - settle=1 B -").chords == "A on 6, B on 8"
 }
 
 test "a change can use the counters' whole range, whatever time they began with" {
-  var keyboard = Keyboard<6>.new(5)
-  for scans in [64, 5] {
-    keyboard.set_settle_scans(scans)
-    stroke = "A ".repeat(scans) + "- ".repeat(scans)
-    expect play(edit keyboard, stroke).chords == "- ".repeat(2 * scans - 1) + "A"
-  }
+  long_stroke = "A ".repeat(64) + "- ".repeat(64)
+  expect play<6>(5, "settle=64 {long_stroke} settle=5 A A A A A - - - - -").chords
+    == "A on 128, A on 138"
 }
 
-test "a release that has outlasted a shorter time ends its stroke on the next scan" {
-  var keyboard = Keyboard<3>.new(4)
-  expect play(edit keyboard, "A A A A - - -").chords == "- - - - - - -"
-  keyboard.set_settle_scans(2)
-  expect keyboard.keys_down() == keys("A") and keyboard.pending_chord() == keys("A")
-  expect play(edit keyboard, "- -").chords == "A -"
+// After each call, `play` also checks the refusal and the time that's read back.
+test "a refused settling time leaves the last one in force" {
+  expect play<3>(2, "settle=0 settle=-1 settle=9 A A - - settle=8").chords == "A on 4"
 }
 
-test "a key still settles if firmware sets the same time before every scan" {
-  var keyboard = Keyboard<3>.new(3)
-  for contacts in "A A A - -".words() {
-    expect play(edit keyboard, contacts).chords == "-"
-    keyboard.set_settle_scans(3)
-  }
+test "a stroke goes on through a change of settling time" {
+  played = play<3>(2, "A A settle=3 AB AB AB - - -")
+  expect played.down == "- A A A A AB AB AB -" and played.pending == played.down
+  expect played.chords == "AB on 8"
+}
 
-  expect play(edit keyboard, "-").chords == "A"
+test "a held key stays a leftover through a change of settling time" {
+  expect play<3>(1, "first_up hold=A AB A settle=2 AC AC A A - -").chords == "AB on 2, AC on 6"
 }
 
 test "a chord that's due after a change to first-up outlasts a change of settling time" {
-  var keyboard = Keyboard<3>.new(1)
-  expect play(edit keyboard, "AB A").chords == "- -"
-  keyboard.set_sending(:first_up)
-  keyboard.set_settle_scans(2)
-  expect play(edit keyboard, "A").chords == "AB"
+  expect play<3>(1, "AB A first_up settle=2 A").chords == "AB on 3"
 }
+
+test "a release that has outlasted a shorter time ends its stroke on the next scan" {
+  played = play<3>(4, "A A A A - - - settle=2 - -")
+  expect played.down == "- - - A A A A A - -" and played.pending == played.down
+  expect played.chords == "A on 8"
+}
+
+test "a key still settles if firmware sets the same time before every scan" {
+  expect play<3>(3, "A settle=3 A settle=3 A settle=3 - settle=3 - settle=3 -").chords == "A on 6"
+}
+
+// All of the rules at once, against the plain version.
 
 type SettleScans = Int where 1 <= it <= 8
 type RunLength = Int where 1 <= it <= 10
