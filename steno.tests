@@ -38,6 +38,23 @@ test "a held key's glitch doesn't take it out of a chord, and another's doesn't 
   expect play<2>(2, "first_up hold=AD AB AB A A AC AC CD A A").chords == "AB on 4, AC on 9"
 }
 
+// But a glitch restarts its key's streak, which can change the chords.
+
+test "a glitch can merge two strokes" {
+  expect play<2>(3, "A A A - - - B B B B - - -").chords == "A on 6, B on 13"
+  expect play<2>(3, "A A A - - A B B B B - - -").chords == "AB on 13"
+}
+
+test "a glitch can split a stroke" {
+  expect play<2>(3, "A A A AB B B B B B - - -").chords == "AB on 12"
+  expect play<2>(3, "A A A AB B - B B B - - -").chords == "A on 7, B on 12"
+}
+
+test "a glitch can lose a short tap" {
+  expect play<2>(3, "A A A A A - - -").chords == "A on 8"
+  expect play<2>(3, "A A - A A - - -").chords == ""
+}
+
 // A stroke ends when every key is up, or under first-up when one of its own keys is.
 
 test "a contact that hasn't settled when the stroke ends belongs to the next one" {
@@ -53,6 +70,14 @@ test "a release and a press on one scan carry on an all-up stroke, and begin a f
 test "strokes that overlap are one chord under all-up, and stay apart under first-up" {
   expect play<2>(1, "all_up A AB B BC CD D -").chords == "ABCD on 7"
   expect play<2>(1, "first_up A AB B BC CD D -").chords == "AB on 3, CD on 6"
+}
+
+test "under first-up, an early lift splits a stroke" {
+  expect play<2>(1, "first_up A AB B BC C -").chords == "AB on 3, C on 6"
+}
+
+test "under first-up, an early landing joins a stroke" {
+  expect play<2>(1, "first_up AB ABC C -").chords == "ABC on 3"
 }
 
 test "a stuck key holds back every all-up stroke, and is in their one chord when it lifts" {
@@ -150,6 +175,15 @@ test "a release that has outlasted a shorter time ends its stroke on the next sc
 
 test "a key still settles if firmware sets the same time before every scan" {
   expect play<3>(3, "A settle=3 A settle=3 A settle=3 - settle=3 - settle=3 -").chords == "A on 6"
+}
+
+test "a streak isn't scaled, so shortening the time as the scans slow can let a glitch through" {
+  expect play<6>(40, "A A A A settle=5 A - - - - -").chords == "A on 10"
+}
+
+test "taking as many slow scans as the new time first keeps that glitch out, and loses no press" {
+  expect play<6>(40, "A A A A A - - - - settle=5 - - - - -").chords == ""
+  expect play<6>(40, "A A A A A A A A A settle=5 A - - - - -").chords == "A on 15"
 }
 
 // All of the rules at once, against the plain version.
