@@ -111,16 +111,13 @@ test "every history of two contacts over six scans matches separate counters" {
   }
 }
 
-type Step = scan(u64) | set(Int)
-
-// The keys that are down after each scan.
-fn accepted_through_changes(settle_scans: Int, steps: [Step]) -> List<u64> {
-  var debouncer = Debouncer<2>.new(settle_scans), accepted = List<u64>()
-  for step in steps {
-    match step {
-      :scan(contacts) => accepted.push(debouncer.scan(contacts))
-      :set(scans) => debouncer.set_settle_scans(scans)
-    }
+// The keys that are down after each scan. A stretch is a settling time, and the scans that follow
+// it.
+fn accepted_through_changes(stretches: [(Int, List<u64>)]) -> List<u64> {
+  var debouncer = Debouncer<2>.new(stretches[0].0), accepted = List<u64>()
+  for at, (settle_scans, scans) in stretches {
+    if at > 0 { debouncer.set_settle_scans(settle_scans) }
+    for contacts in scans { accepted.push(debouncer.scan(contacts)) }
   }
 
   accepted
@@ -128,15 +125,15 @@ fn accepted_through_changes(settle_scans: Int, steps: [Step]) -> List<u64> {
 
 test accepted_through_changes {
   // A key that's down stays down, and takes the new time to come up.
-  1, [:scan(1), :set(2), :scan(0), :scan(0)]                    => [1, 1, 0]
+  [(1, [1]), (2, [0, 0])]             => [1, 1, 0]
   // A key that's settling keeps its streak, under a longer time or a shorter one.
-  2, [:scan(1), :set(4), :scan(1), :scan(1), :scan(1)]          => [0, 0, 0, 1]
-  4, [:scan(1), :set(3), :scan(1), :scan(1)]                    => [0, 0, 1]
+  [(2, [1]), (4, [1, 1, 1])]          => [0, 0, 0, 1]
+  [(4, [1]), (3, [1, 1])]             => [0, 0, 1]
   // If that's already long enough, it settles on the next scan, unless its contact has gone back.
-  4, [:scan(3), :scan(3), :scan(3), :set(2), :scan(1)]          => [0, 0, 0, 1]
-  4, [:scan(1), :scan(1), :set(2), :scan(0), :scan(1)]          => [0, 0, 0, 0]
+  [(4, [3, 3, 3]), (2, [1])]          => [0, 0, 0, 1]
+  [(4, [1, 1]), (2, [0, 1])]          => [0, 0, 0, 0]
   // A time that no scan sees has no effect.
-  4, [:scan(1), :scan(1), :set(1), :set(4), :scan(1), :scan(1)] => [0, 0, 0, 1]
+  [(4, [1, 1]), (1, []), (4, [1, 1])] => [0, 0, 0, 1]
 }
 
 test "a change to a time that the counters can't hold is refused, and changes nothing" {
