@@ -7,8 +7,10 @@ fn record(seed: u64, timing: Timing, chords: [u64]) -> List<u64> {
   scans
 }
 
-fn chords_in(scans: [u64], settle_scans: Int) -> List<u64> {
+fn chords_sent(sending: Sending, holdable: u64, settle_scans: Int, scans: [u64]) -> List<u64> {
   var keyboard = Keyboard<4>.new(settle_scans)
+  keyboard.set_sending(sending)
+  keyboard.set_holdable(holdable)
   scans.filter_map(contacts => keyboard.scan(contacts))
 }
 
@@ -41,8 +43,8 @@ test struck_checksum {
 test "chatter alone, or glitches alone, spoil the chords if the settling time is too short" {
   struck = List.filled(50, u64(1))
   scans = record(1, each(Timing { glitch_scans: 0 }, Timing { bounce_scans: 0 }), struck)
-  expect chords_in(scans, 1).size > struck.size
-  expect chords_in(scans, 5) == struck
+  expect chords_sent(:all_up, 0, 1, scans).size > struck.size
+  expect chords_sent(:all_up, 0, 5, scans) == struck
 }
 
 // The tests of the keyboard count on the simulator, and would still pass if it got tamer. So these
@@ -136,40 +138,49 @@ fn glitch_in(scans: [u64], steady: u64) -> Glitch? {
 type SettleScans = Int where 1 <= it <= 16
 type RollScans = Int where 0 <= it <= 20
 
+// How many scans kinder each part of a timing is than it has to be.
+data Slack { bounce: u8, hold: u8, rest: u8, glitch: u8 }
+
+const no_slack = Slack { bounce: 0, hold: 0, rest: 0, glitch: 0 }
+
+// A timing that's promised to work with this settling time. With no slack, it's the worst one.
+fn promised_timing(
+  settle_scans: SettleScans,
+  roll_scans: RollScans,
+  slack: Slack = no_slack,
+) -> Timing {
+  Timing {
+    roll_scans,
+    bounce_scans: settle_scans - 1 - Int(slack.bounce) % settle_scans,
+    hold_scans: 2 * settle_scans + Int(slack.hold),
+    rest_scans: 2 * settle_scans + Int(slack.rest),
+    glitch_scans: settle_scans - 1 - Int(slack.glitch) % settle_scans,
+  }
+}
+
 test "each chord that's struck comes out once, under the worst timing that's promised to work" (
   seed: u64,
   settle_scans: SettleScans,
   roll_scans: RollScans,
   struck: List<u64>,
 ) {
-  timing = Timing {
-    roll_scans,
-    bounce_scans: settle_scans - 1,
-    hold_scans: 2 * settle_scans,
-    rest_scans: 2 * settle_scans,
-    glitch_scans: settle_scans - 1,
-  }
+  timing = promised_timing(settle_scans, roll_scans)
 
   // Striking no keys gives only glitches.
-  expect chords_in(record(seed, timing, struck), settle_scans) == struck.filter(chord => chord != 0)
+  expect chords_sent(:all_up, 0, settle_scans, record(seed, timing, struck))
+    == struck.filter(chord => chord != 0)
 }
 
 test "and under any other timing that's promised to work" (
   seed: u64,
   settle_scans: SettleScans,
   roll_scans: RollScans,
-  slack: (u8, u8, u8, u8),
+  slack: Slack,
   struck: List<u64>,
 ) {
-  timing = Timing {
-    roll_scans,
-    bounce_scans: Int(slack.0) % settle_scans,
-    hold_scans: 2 * settle_scans + Int(slack.1),
-    rest_scans: 2 * settle_scans + Int(slack.2),
-    glitch_scans: Int(slack.3) % settle_scans,
-  }
-
-  expect chords_in(record(seed, timing, struck), settle_scans) == struck.filter(chord => chord != 0)
+  timing = promised_timing(settle_scans, roll_scans, slack)
+  expect chords_sent(:all_up, 0, settle_scans, record(seed, timing, struck))
+    == struck.filter(chord => chord != 0)
 }
 
 data Unplugged {}
@@ -188,13 +199,6 @@ fn record_roll(seed: u64, timing: Timing, overlap_scans: SteadyScans, passage: [
   var machine = Stenotype.new(seed, timing), scans = List<u64>()
   machine.roll(passage, overlap_scans, contacts => scans.push(contacts))
   scans
-}
-
-fn chords_sent(sending: Sending, holdable: u64, settle_scans: Int, scans: [u64]) -> List<u64> {
-  var keyboard = Keyboard<4>.new(settle_scans)
-  keyboard.set_sending(sending)
-  keyboard.set_holdable(holdable)
-  scans.filter_map(contacts => keyboard.scan(contacts))
 }
 
 // The different ways that perfect contacts roll a passage, with a digit for each scan.
@@ -244,21 +248,12 @@ test "first-up gives back a rolled passage, under each timing that's promised to
   seed: u64,
   settle_scans: SettleScans,
   roll_scans: RollScans,
-  slack: (u8, u8, u8, u8)?,
+  slack: Slack?,
   overlap: u8,
   holdable: u64,
   words: List<u64>,
 ) {
-  // With no slack, it's the worst timing.
-  (bounce, hold, rest, glitch) = slack else (0, 0, 0, 0)
-  timing = Timing {
-    roll_scans,
-    bounce_scans: settle_scans - 1 - Int(bounce) % settle_scans,
-    hold_scans: 2 * settle_scans + Int(hold),
-    rest_scans: 2 * settle_scans + Int(rest),
-    glitch_scans: settle_scans - 1 - Int(glitch) % settle_scans,
-  }
-
+  timing = promised_timing(settle_scans, roll_scans, slack else no_slack)
   passage = passage_of(words, each(true, false))
   scans = record_roll(seed, timing, 2 + Int(overlap), passage)
   expect chords_sent(:first_up, holdable, settle_scans, scans)
@@ -269,14 +264,7 @@ test "first-up gives back a rolled passage, under each timing that's promised to
 // strokes.
 test "first-up gives back a long passage under the worst timing, with the shortest overlap" {
   settle_scans = each(1, 2, 3, 5)
-  timing = Timing {
-    roll_scans: each(0, 3),
-    bounce_scans: settle_scans - 1,
-    hold_scans: 2 * settle_scans,
-    rest_scans: 2 * settle_scans,
-    glitch_scans: settle_scans - 1,
-  }
-
+  timing = promised_timing(settle_scans, roll_scans: each(0, 3))
   var rng = random.new(1)
   passage = List.filled_by(500, _ => rng.next())
   scans = record_roll(1, timing, 2, passage)
