@@ -1,46 +1,38 @@
-fn chord_after_each(states: [u64]) -> List<u64?> {
+fn chord_after_each(sending: Sending, holdable: u64, states: [u64]) -> List<u64?> {
   var gatherer = Gatherer.new()
+  gatherer.set_sending(sending)
+  gatherer.set_holdable(holdable)
   states.map(keys_down => gatherer.add(keys_down))
 }
 
 test chord_after_each {
   // An idle keyboard makes no chord, and a stroke makes just one.
-  [0, 1, 0, 0] => [none, none, 1, none]
+  :all_up, 0, [0, 1, 0, 0]         => [none, none, 1, none]
   // A key that's released early is still in the chord.
-  [1, 3, 2, 0] => [none, none, none, 3]
+  :all_up, 0, [1, 3, 2, 0]         => [none, none, none, 3]
   // One key takes over from another on the same scan.
-  [1, 2, 0]    => [none, none, 3]
+  :all_up, 0, [1, 2, 0]            => [none, none, 3]
   // A key is pressed twice while another is held.
-  [3, 2, 3, 0] => [none, none, none, 3]
+  :all_up, 0, [3, 2, 3, 0]         => [none, none, none, 3]
   // Nothing is left over for the next stroke.
-  [1, 0, 2, 0] => [none, 1, none, 2]
+  :all_up, 0, [1, 0, 2, 0]         => [none, 1, none, 2]
   // The same chord twice is two chords.
-  [5, 0, 5, 0] => [none, 5, none, 5]
-}
-
-fn first_up_chord_after_each(holdable: u64, states: [u64]) -> List<u64?> {
-  var gatherer = Gatherer.new()
-  gatherer.set_sending(:first_up)
-  gatherer.set_holdable(holdable)
-  states.map(keys_down => gatherer.add(keys_down))
-}
-
-test first_up_chord_after_each {
+  :all_up, 0, [5, 0, 5, 0]         => [none, 5, none, 5]
   // The first release sends the chord, and the leftover sends nothing.
-  0, [1, 3, 2, 0]       => [none, none, 3, none]
+  :first_up, 0, [1, 3, 2, 0]       => [none, none, 3, none]
   // A press on the ending scan begins the next stroke.
-  0, [1, 2, 0]          => [none, 1, 2]
+  :first_up, 0, [1, 2, 0]          => [none, 1, 2]
   // A leftover that comes up doesn't end the next stroke.
-  0, [3, 2, 6, 4, 0]    => [none, 3, none, none, 4]
+  :first_up, 0, [3, 2, 6, 4, 0]    => [none, 3, none, none, 4]
   // Pressing it again is a new press.
-  0, [3, 2, 6, 4, 6, 0] => [none, 3, none, none, none, 6]
+  :first_up, 0, [3, 2, 6, 4, 6, 0] => [none, 3, none, none, none, 6]
   // A leftover joins a chord only if it's holdable.
-  2, [7, 6, 14, 6]      => [none, 7, none, 10]
+  :first_up, 2, [7, 6, 14, 6]      => [none, 7, none, 10]
   // It can come up on the ending scan, but no sooner.
-  2, [3, 2, 6, 0]       => [none, 3, none, 6]
-  2, [3, 2, 6, 4, 0]    => [none, 3, none, none, 4]
+  :first_up, 2, [3, 2, 6, 0]       => [none, 3, none, 6]
+  :first_up, 2, [3, 2, 6, 4, 0]    => [none, 3, none, none, 4]
   // A holdable key that lands on the ending scan isn't a leftover.
-  2, [1, 2, 0]          => [none, 1, 2]
+  :first_up, 2, [1, 2, 0]          => [none, 1, 2]
 }
 
 test "a new gatherer is all-up, with no holdable keys" {
