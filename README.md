@@ -190,7 +190,7 @@ The rules for chords are about keys after debouncing, and don't promise that a g
 The proofs stop at this package's calls. They say nothing about how firmware reads its contacts, or how evenly its scans are spaced. The check on allocating is of this package's own native build, and not of an importer's program or of JavaScript. To check a native program of yours, put `claim never allocates` on the function that scans. `bits` of more than 62 is a caller's mistake, and not a `BadSettlingTime`: `stet prove` and `stet release` refuse the caller's program, and any other build panics in `new`.
 
 ## What's only tested
-- The simulator: that its chatter and glitches fill the ranges in its `Timing`, that its contacts don't move in step, that rolled strokes overlap, that a seed's strokes stay the same, and the promises that each stroke makes exactly its chord and that first-up gives back a rolled passage. test/hundred_million.stet and test/hundred_million_rolled.stet each check every chord in a hundred million simulated scans, and test/hundred_million_changing.stet does so while the settling time changes.
+- The simulator: that its chatter and glitches fill the ranges in its `Timing`, that its contacts don't move in step, that rolled strokes overlap, that a seed's strokes stay the same, and the promises that each stroke makes exactly its chord and that first-up gives back a rolled passage. test/hundred_million.stet and test/hundred_million_rolled.stet each check every chord in a hundred million simulated scans, and the first does so again while the settling time changes.
 - Speed. test/worst_case_speed.stet fails if a hundred million noisy scans take more than 10 s of CPU time with 3 bits, or 40 s with 62, under either way of sending. That's about ten times what they take, or more, so only the benchmarks would show a smaller slowdown.
 - That an importer's release refuses counters that are too wide (test/too_wide.sh).
 - The wording of a refusal, and the demo.
