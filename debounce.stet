@@ -19,13 +19,16 @@ pub type Debouncer<bits> {
   // The keys that are down, after debouncing.
   pub readonly accepted: u64,
   last_contacts: u64,
-  // Word i has bit i of every key's counter, XORed with `preset.flips`. Setting a key's bits then
+  // Word i has bit i of every key's counter, XORed with `flips`. That way setting a key's bits
   // resets its counter, which takes one operation a word where reloading it would take three.
   //
   // A counter only means something while its key differs. The others hold whatever they like, and
   // are reset when their contacts next change.
   counters: [u64; bits],
-  preset: Preset<bits>,
+  // Mask i is all ones if bit i of a counter's starting value is 0, and otherwise all zeros.
+  flips: [Mask; bits],
+  // If this is true, the counters act as if `bits` were at most `short_bits`.
+  is_short: Bool,
   // Whether `saved_streaks` is up to date. It fits here, in what would be padding.
   are_streaks_saved: Bool,
   settle_scans: SettleScans,
@@ -36,9 +39,8 @@ pub type Debouncer<bits> {
   // Letting the counters overflow into one more word would be smaller, but scans would be slower.
   saved_streaks: [u64; bits],
 }
-  claim @settle_scans == two_to(bits) - starting_value(@preset.flips, bits)
-  claim @settle_scans
-    == two_to(@preset.bits_in_use()) - starting_value(@preset.flips, @preset.bits_in_use())
+  claim @settle_scans == two_to(bits) - starting_value(@flips, bits)
+  claim @settle_scans == two_to(@bits_in_use()) - starting_value(@flips, @bits_in_use())
   claim every key in 0..64 {
     0 <= @streak_in_counter(key) == min(@streak(key), @settle_scans - 1)
   }
@@ -64,12 +66,11 @@ pub inline fn Debouncer.scan<bits>(edit self, contacts: u64) -> u64 {
   // depends on which keys settled in the last scan, so the processor can overlap the two.
   var carry = u64.max_value()
   for i in 0..bits {
-    invariant i <= @preset.bits_in_use()
-      and carry == carry_into(old @counters, @preset.flips, changed, i)
+    invariant i <= @bits_in_use() and carry == carry_into(old @counters, @flips, changed, i)
 
-    if i == short_bits and @preset.is_short { break }
+    if i == short_bits and @is_short { break }
     stored = @counters[i] | changed
-    next_carry = carry & (stored ^ widened(@preset.flips[i]))
+    next_carry = carry & (stored ^ widened(@flips[i]))
     @counters[i] = stored ^ carry
     carry = next_carry
   }
@@ -79,14 +80,7 @@ pub inline fn Debouncer.scan<bits>(edit self, contacts: u64) -> u64 {
   prove every key in 0..64 {
     @counter(key) == (old self).counter(key).after(has_bit(contacts, key), @settle_scans())
   } by {
-    one_counter_advances(
-      old @counters,
-      @counters,
-      @preset.flips,
-      changed,
-      key,
-      @preset.bits_in_use(),
-    )
+    one_counter_advances(old @counters, @counters, @flips, changed, key, @bits_in_use())
   }
 
   @accepted
@@ -115,11 +109,13 @@ pub fn Debouncer.new<bits>(settle_scans: Int) -> Debouncer<bits> fails BadSettli
   }
 
   check_settle_scans(settle_scans, max_scans: 1 << bits)
+  (flips, is_short) = preset_for<bits>(settle_scans)
   Debouncer {
     accepted: 0,
     last_contacts: 0,
     counters: [0; bits],
-    preset: Preset<bits>.new(settle_scans),
+    flips,
+    is_short,
     are_streaks_saved: false,
     settle_scans,
     saved_streaks: [0; bits],
@@ -142,19 +138,13 @@ pub fn Debouncer.set_settle_scans<bits>(edit self, settle_scans: Int) fails BadS
 
   check_settle_scans(settle_scans, max_scans: 1 << bits)
   if not @are_streaks_saved {
-    read_streaks(
-      edit @saved_streaks,
-      @counters,
-      @preset.flips,
-      @preset.bits_in_use(),
-      @settle_scans,
-    )
+    read_streaks(edit @saved_streaks, @counters, @flips, @bits_in_use(), @settle_scans)
     @are_streaks_saved = true
   }
 
   @settle_scans = settle_scans
-  @preset = Preset<bits>.new(settle_scans)
-  load_counters(edit @counters, @saved_streaks, @preset.flips, settle_scans)
+  (@flips, @is_short) = preset_for<bits>(settle_scans)
+  load_counters(edit @counters, @saved_streaks, @flips, settle_scans)
 }
 
 // The settling time that's in force.
@@ -176,24 +166,21 @@ fn check_settle_scans(scans: Int, max_scans: Int) fails BadSettlingTime {
 
 type SettleScans = Int where it >= 1
 
-// Where the counters start under one settling time, in the form that a scan uses.
-type Preset<bits> {
-  // Mask i is all ones if bit i of a counter's starting value is 0, and otherwise all zeros.
-  flips: [Mask; bits],
-  // If this is true, the counters act as if `bits` were at most `short_bits`.
-  is_short: Bool,
-}
-
 // A settling time that fits in this many bits leaves the rest of a wider counter unused. Testing
 // for that once is quicker than testing before each bit.
 const short_bits = 3
 
-fn Preset.new<bits>(settle_scans: SettleScans) -> Preset<bits> {
+// Returns the `flips` and `is_short` that a settling time needs.
+fn preset_for<bits>(settle_scans: SettleScans) -> ([Mask; bits], Bool) {
   proved require settle_scans <= 1 << bits
 
-  claim settle_scans == two_to(bits) - starting_value(result.flips, bits)
-  claim settle_scans
-    == two_to(result.bits_in_use()) - starting_value(result.flips, result.bits_in_use())
+  spec short = min(bits, short_bits)
+
+  claim settle_scans == two_to(bits) - starting_value(result.0, bits)
+  claim result.1 == (settle_scans <= 1 << short_bits)
+  claim if result.1 {
+    settle_scans == two_to(short) - starting_value(result.0, short)
+  }
 
   // These are the starting value's bits, inverted.
   inverted = u64(settle_scans - 1)
@@ -203,10 +190,10 @@ fn Preset.new<bits>(settle_scans: SettleScans) -> Preset<bits> {
   }
 
   proof starting_value_is_complement(flips, inverted, bits)
-  Preset { flips, is_short: settle_scans <= 1 << short_bits }
+  (flips, settle_scans <= 1 << short_bits)
 }
 
-fn Preset.bits_in_use<bits>(self) -> Int {
+fn Debouncer.bits_in_use<bits>(self) -> Int {
   if @is_short { min(bits, short_bits) } else { bits }
 }
 
@@ -241,6 +228,5 @@ spec fn Debouncer.streak<bits>(self, key: Int) -> Int {
 // As much of a key's streak as its counter holds.
 spec fn Debouncer.streak_in_counter<bits>(self, key: Int) -> Int {
   if has_bit(@last_contacts, key) == has_bit(@accepted, key) { return 0 }
-  in_use = @preset.bits_in_use()
-  counter_value(@counters, @preset.flips, key, in_use) - starting_value(@preset.flips, in_use)
+  counter_value(@counters, @flips, key, @bits_in_use()) - starting_value(@flips, @bits_in_use())
 }
